@@ -1,0 +1,125 @@
+// The inscription, which grows outward from its middle, and the letters that hang off it.
+//
+// Letters on either side of the middle are kept in outward order, which on the left is backward.
+// Two letters then mirror each other if they're at the same position.
+import ./word { Word, spell, spelled }
+
+pub type End = left | right
+
+pub fn End.opposite(self) -> End {
+  if self == :left { :right } else { :left }
+}
+
+// Turns letters at this end from reading order to outward order, or back.
+pub fn End.outward(self, letters: [u8]) -> List<u8> {
+  if self == :left { letters.reversed() } else { copy letters }
+}
+
+// Whether two runs of letters are the same for as far as both go.
+pub fn agree(a: [u8], b: [u8]) -> Bool {
+  claim result == every i in 0..min(a.size, b.size) { a[i] == b[i] }
+
+  shared = min(a.size, b.size)
+  a[..shared] == b[..shared]
+}
+
+// The unmatched letters, in outward order, and the end where they hang.
+pub data Overhang { end: End, letters: List<u8> }
+
+pub type Plate {
+  pub readonly words: List<Word>,
+  left: List<u8>,
+  middle: List<u8>,  // The letter that mirrors itself, if there is one.
+  right: List<u8>,
+}
+  claim @middle.size <= 1
+  claim spelled(@words) == @left.reversed() + @middle + @right
+  claim every i in 0..min(@left.size, @right.size) { @left[i] == @right[i] }
+
+// Starts an inscription, with its middle after `half_letters` halves of a letter. So an odd number
+// puts it on a letter, and an even one between two. Returns none if the words don't mirror there.
+pub fn Plate.begin(words: [Word], half_letters: Size) -> Plate? {
+  claim if result is some(plate) { plate.words == words }
+
+  letters = spell(words)
+  if half_letters > 2 * letters.size { return none }
+  left = letters[..half_letters / 2].reversed()
+  middle = letters[half_letters / 2..(half_letters + 1) / 2]
+  right = letters[(half_letters + 1) / 2..]
+  if not agree(left, right) { return none }
+  Plate { words, left, middle, right }
+}
+
+// Where the middle is, in halves of a letter from the left end.
+pub fn Plate.half_letters(self) -> Int { 2 * @left.size + @middle.size }
+
+// The position of the letter that mirrors the one at `at`. It's off the plate if there's none yet.
+spec fn Plate.mirror(self, at: Int) -> Int { 2 * @left.size + @middle.size - 1 - at }
+
+// Returns none if the inscription is closed.
+pub fn Plate.overhang(self) -> Overhang? {
+  spec letters = spelled(@words)
+
+  // The inscription is closed only if it reads the same backward.
+  claim if result is none { letters.reversed() == letters }
+
+  // The hanging letters are the last ones at their end...
+  claim if result is some(hanging) {
+    0 < hanging.letters.size <= letters.size and match hanging.end {
+      :left => hanging.letters == letters[..hanging.letters.size].reversed()
+      :right => hanging.letters == letters[letters.size - hanging.letters.size..]
+    }
+  }
+
+  // ...none of them has a partner across the middle, and every other letter has an equal one.
+  claim every at in 0..letters.size {
+    if hangs(result, at, letters.size) {
+      not (0 <= @mirror(at) < letters.size)
+    } else {
+      0 <= @mirror(at) < letters.size and letters[@mirror(at)] == letters[at]
+    }
+  }
+
+  if @left.size > @right.size {
+    Overhang { end: :left, letters: @left[@right.size..] }
+  } else if @right.size > @left.size {
+    Overhang { end: :right, letters: @right[@left.size..] }
+  } else {
+    none
+  }
+}
+
+// Whether an overhang covers the letter at this position, in an inscription of `size` letters.
+spec fn hangs(overhang: Overhang?, at: Int, size: Int) -> Bool {
+  hanging = overhang else return false
+  if hanging.end == :left { at < hanging.letters.size } else { at >= size - hanging.letters.size }
+}
+
+pub fn Plate.is_closed(self) -> Bool { @overhang() is none }
+
+// The plate with these words, in reading order, added at one end. Returns none if they clash.
+pub fn Plate.extended(self, end: End, words: [Word]) -> Plate? {
+  // Words are refused only if they face hanging letters and don't mirror them.
+  claim (result is none)
+    == (@overhang() is some(hanging)
+      and hanging.end != end
+      and not agree(hanging.letters, end.outward(spell(words))))
+  claim if result is some(plate) {
+    plate.words == if end == :left { words + @words } else { @words + words }
+  }
+
+  // The middle stays where it was among the letters.
+  claim if result is some(plate) {
+    plate.half_letters() == @half_letters() + if end == :left { 2 * spelled(words).size } else { 0 }
+  }
+
+  letters = end.outward(spell(words))
+  if @overhang() is some(hanging) and hanging.end != end and not agree(hanging.letters, letters) {
+    return none
+  }
+
+  match end {
+    :left => Plate { ..self, words: words + @words, left: @left + letters }
+    :right => Plate { ..self, words: @words + words, right: @right + letters }
+  }
+}

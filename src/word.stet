@@ -1,0 +1,33 @@
+// Words, and the letters in them that a palindrome counts.
+
+pub type Word { pub readonly spelling: Text, pub readonly letters: List<u8> }
+  claim @letters == letters_of(@spelling)
+  claim @letters.size > 0
+
+// The letters of a text in lower case, without its spaces and punctuation.
+pub fn letters_of(text: Str) -> List<u8> {
+  text.bytes.filter(byte => byte.is_letter()).map(byte => byte.lower_ascii())
+}
+
+// Returns none unless the spelling is of the letters A to Z, with any apostrophes among them.
+pub fn Word.of(spelling: Str) -> Word? {
+  letters = letters_of(spelling)
+  if letters.is_empty() or spelling.bytes.any(byte => not byte.is_letter() and byte != '\'') {
+    return none
+  }
+
+  Word { spelling, letters }
+}
+
+// The letters of these words, in reading order.
+pub spec fn spelled(words: [Word]) -> [u8] { words.flat_map(word => word.letters) }
+
+pub fn spell(words: [Word]) -> List<u8> {
+  claim result == spelled(words)
+
+  words.flat_map(word => word.letters)
+}
+
+expect letters_of("Madam, I'm Adam.") == "madamimadam".bytes
+expect Word.of("I'm") is some(word) and word.letters == "im".bytes
+expect ["", "'", "r2d2", "café", "two words"].all(spelling => Word.of(spelling) is none)
