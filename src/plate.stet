@@ -123,3 +123,26 @@ pub fn Plate.extended(self, end: End, words: [Word]) -> Plate? {
     :right => Plate { ..self, words: @words + words, right: @right + letters }
   }
 }
+
+// The ways to start an inscription with these words, with the fewest letters hanging first. There
+// are always some, since the middle can be at either edge.
+pub fn openings(words: [Word], at_most: Size) -> List<Plate> {
+  letters = spell(words)
+  var plates = List<Plate>()
+  for hanging in 0..=letters.size {
+    matched = letters.size - hanging
+    if plates.size < at_most and is_palindrome(letters[..matched]) {
+      plates.push(Plate.begin(words, matched) else panic("a palindrome mirrors"))
+    }
+
+    if plates.size < at_most and hanging > 0 and is_palindrome(letters[hanging..]) {
+      plates.push(Plate.begin(words, 2 * hanging + matched) else panic("a palindrome mirrors"))
+    }
+  }
+
+  plates
+}
+
+fn is_palindrome(letters: [u8]) -> Bool {
+  every i in 0..letters.size / 2 { letters[i] == letters[letters.size - 1 - i] }
+}

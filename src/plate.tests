@@ -31,3 +31,9 @@ test "the middle can only be where the letters mirror" {
   places = List.filled_by(20, at => at).filter(at => Plate.begin(phrase("eve's"), at) is not none)
   expect places == [0, 1, 3, 7, 8]
 }
+
+test "openings come with the fewest letters hanging first" {
+  expect openings(phrase("eve's"), 9).map(hanging)
+    == ["right s", "right ves", "left eve", "right eves", "left eves"]
+  expect openings(phrase("level"), 2).map(hanging) == ["closed", "right evel"]
+}

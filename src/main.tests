@@ -1,0 +1,22 @@
+// These tests run the real main on a simulated machine.
+import server/scenarios { run_command }
+
+// What the program prints for these lines.
+fn play(input: Str) -> Text {
+  var output = ""
+  scenarios.run(main, autostart: false, () => {
+    result = run_command("", input: input)
+    expect (result.exit_code, result.stderr) == (0, "")
+    output = result.stdout
+  })
+
+  output
+}
+
+test "a palindrome closes at once" with scenarios {
+  expect play("never odd or even\n").contains("The inscription is closed.")
+}
+
+test "nothing is read after /quit" with scenarios {
+  expect play("/quit\nlevel\n").ends_with("The plate spins down.\n\n")
+}
