@@ -1,0 +1,107 @@
+// The words that the engraver knows.
+import ./senses { Class, Sense, Theme }
+import ./word { Word }
+
+pub data Entry { word: Word, senses: List<Sense> }
+
+pub type Vocabulary {
+  pub readonly entries: List<Entry> = [],
+  by_spelling: Map<Text, Size> = Map(),  // In lower case.
+}
+
+const listing: [u8] = embed "vocabulary.txt"
+
+pub fn standard() -> Vocabulary {
+  Vocabulary.parse(listing.utf8() else panic("it isn't UTF-8"))
+}
+
+// The format is described in vocabulary.txt. A listing is part of the program, so a mistake in one
+// is a panic.
+pub fn Vocabulary.parse(text: Str) -> Vocabulary {
+  var vocabulary = Vocabulary {}
+  for line in text.lines() {
+    if line.is_blank() or line.starts_with("#") { continue }
+    (heading, some(items)) = line.cut(':') else panic("a line has no colon")
+    (kind, theme_name) = heading.cut(' ')
+    theme = theme_name.map(name => Theme.from_name(name) else panic("a theme is unknown"))
+    for item in items.words() {
+      for (spelling, class) in forms(kind, item) {
+        vocabulary.learn(spelling, Sense { class, theme })
+      }
+    }
+  }
+
+  vocabulary
+}
+
+fn Vocabulary.learn(edit self, spelling: Str, sense: Sense) {
+  at = @by_spelling.get_or_insert(spelling.lower_ascii(), @entries.size)
+  if at == @entries.size {
+    word = Word.of(spelling) else panic("a word has more than letters")
+    @entries.push(Entry { word, senses: [] })
+  }
+
+  // Where a class is listed under two themes, the first stands.
+  edit known = @entries[at].senses
+  if not known.any(other => other.class == sense.class) { known.push(sense) }
+}
+
+// Each form of a listed item, with its class.
+fn forms(kind: Str, item: Str) -> List<(Text, Class)> {
+  (plain, irregular) = item.cut('/')
+  match kind {
+    "noun" => [(plain, :singular), (irregular else with_s(plain), :plural)]
+    "verb" => forms("transitive", item) + forms("intransitive", item)
+    "transitive" => [
+      (plain, :plain_transitive),
+      (present(plain), :present_transitive),
+      (irregular else with_ed(plain), :past_transitive),
+    ]
+    "intransitive" => [
+      (plain, :plain_intransitive),
+      (present(plain), :present_intransitive),
+      (irregular else with_ed(plain), :past_intransitive),
+    ]
+    else => [(item, Class.from_name(kind) else panic("a kind is unknown"))]
+  }
+}
+
+fn with_s(plain: Str) -> Text {
+  if ["s", "x", "z", "sh", "ch"].any(ending => plain.ends_with(ending)) { return "{plain}es" }
+  if stem_before_y(plain) is some(stem) { "{stem}ies" } else { "{plain}s" }
+}
+
+fn present(plain: Str) -> Text {
+  if plain == "have" { return "has" }
+  if plain.ends_with("do") or plain == "go" { "{plain}es" } else { with_s(plain) }
+}
+
+fn with_ed(plain: Str) -> Text {
+  if plain.ends_with("e") { return "{plain}d" }
+  if stem_before_y(plain) is some(stem) { "{stem}ied" } else { "{plain}ed" }
+}
+
+// The part before a final y that follows a consonant.
+fn stem_before_y(plain: Str) -> Str? {
+  stem = try plain.strip_suffix("y")
+  if "aeiou".has(try stem.bytes.last()) { none } else { stem }
+}
+
+// What a word can be. For one that he doesn't know, he guesses from its shape.
+pub fn Vocabulary.senses(self, word: Word) -> List<Sense> {
+  spelling = word.spelling.lower_ascii()
+  if @by_spelling.get(spelling) is some(at) { return @entries[at].senses }
+  classes: List<Class> = if spelling != word.spelling {
+    [:name]
+  } else if spelling.ends_with("ly") {
+    [:adverb]
+  } else if spelling.ends_with("ed") {
+    [:adjective, :past_transitive, :past_intransitive]
+  } else if spelling.ends_with("s") {
+    [:plural, :present_transitive, :present_intransitive]
+  } else {
+    [:singular, :mass, :adjective]
+  }
+
+  classes.map(class => Sense { class })
+}
