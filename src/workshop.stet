@@ -3,11 +3,15 @@ import ./command { Order }
 import ./display
 import ./history { History }
 import ./plate { End, Plate, openings }
+import ./reading { read_words }
+import ./vocabulary { Vocabulary }
 import ./word { Word }
 
-pub type Workshop { history: History, pub readonly is_open: Bool = true }
+pub type Workshop { known: Vocabulary, history: History, pub readonly is_open: Bool = true }
 
-pub fn Workshop.new() -> Workshop { Workshop { history: History() } }
+pub fn Workshop.new() -> Workshop {
+  Workshop { known: vocabulary.standard(), history: History() }
+}
 
 pub fn greeting() -> List<Text> {
   [
@@ -60,7 +64,7 @@ fn Workshop.start_again(edit self) -> List<Text> {
 
 fn Workshop.show(self) -> List<Text> {
   plate = @history.current() else return ["The plate is blank. Offer any word."]
-  text = plate.words.map(word => word.spelling).join(" ")
+  text = read_words(@known, plate.words).text()
   hanging = plate.overhang() else return ["", "    {text}", "", "The inscription is closed."]
   [
     "",

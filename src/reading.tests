@@ -1,0 +1,47 @@
+import ./helpers { phrase }
+
+test "well-known palindromes get their punctuation back" {
+  known = vocabulary.standard()
+  for text in [
+    "Was it a rat I saw?",
+    "Madam, I'm Adam.",
+    "A man, a plan, a canal, Panama.",
+    "Eva, can I stab bats in a cave?",
+    "Step on no pets!",
+    "Dennis sinned.",
+    "Rats live on no evil star.",
+  ] {
+    plain = text.lower_ascii().replace(",", "").trim_chars(ascii_set(".?!"))
+    expect read_words(known, phrase(plain)).text() == text
+  }
+}
+
+test "grammar is less of a strain than a slip or a jumble" {
+  known = vocabulary.standard()
+  for (good, bad) in [
+    ("a dog sees rats", "a dog see rats"),
+    ("we saw an owl", "we saw a owl"),
+    ("I am sad", "I are sad"),
+    ("the king sleeps", "sleeps the king"),
+    ("dogs sleep", "dogs sleep and"),
+  ] {
+    expect read_words(known, phrase(good)).strain < read_words(known, phrase(bad)).strain
+  }
+}
+
+const small = """
+  article: a
+  i: I
+  cry: O
+  name person: Ed
+  copula: was
+  noun beast: rat
+  verb sense: see/saw
+  """
+
+test "a reading keeps every word, in order" (first: u8, rest: List<u8>) {
+  known = Vocabulary.parse(small)
+  choices = known.entries.map(entry => entry.word) + phrase("Zork zork's")
+  words = ([first] + rest).map(pick => choices[Int(pick) % choices.size])
+  expect word.letters_of(read_words(known, words).text()) == word.spell(words)
+}
