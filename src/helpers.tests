@@ -17,3 +17,10 @@ pub fn plate_of(marked: Str) -> Plate {
 pub fn add(plate: Plate, end: End, text: Str) -> Plate {
   plate.extended(end, phrase(text)) else panic("it doesn't fit")
 }
+
+// A word of up to four letters out of two, so that generated words often fit each other.
+pub type Tiny = Int where 2 <= it < 32
+
+pub fn tiny_text(tiny: Tiny) -> Text {
+  tiny.to_radix(2, 1)[1..].replace("0", "a").replace("1", "b")
+}

@@ -1,0 +1,110 @@
+// Maps the overhangs that the vocabulary can reach from one, and how far each is from an ending.
+// This looks only at letters. Words are named by their position in the vocabulary.
+import ./plate { End, Overhang }
+import ./vocabulary { Vocabulary }
+
+// How many words ahead the engraver looks.
+pub const reach = 8
+
+// The words as they run outward at one end.
+type EndIndex {
+  letters: List<List<u8>>,
+  by_prefix: Map<List<u8>, List<Size>>,
+  by_letters: Map<List<u8>, List<Size>>,
+}
+
+fn EndIndex.new(known: Vocabulary, end: End) -> EndIndex {
+  var index = EndIndex { letters: [], by_prefix: Map(), by_letters: Map() }
+  for word, entry in known.entries {
+    letters = end.outward(entry.word.letters)
+    for size in 1..=letters.size {
+      index.by_prefix.get_or_insert(letters[..size], []).push(word)
+    }
+
+    index.by_letters.get_or_insert(letters, []).push(word)
+    index.letters.push(letters)
+  }
+
+  index
+}
+
+// The words that absorb some of these letters, and then those that absorb them all.
+fn EndIndex.fitting(self, hanging: [u8]) -> List<Size> {
+  var words = List<Size>()
+  for size in 1..hanging.size {
+    if not @by_prefix.has(hanging[..size]) { return words }
+    if @by_letters.get(hanging[..size]) is some(shorter) { words.extend(shorter) }
+  }
+
+  if @by_prefix.get(hanging) is some(longer) { words.extend(longer) }
+  words
+}
+
+pub type Index { ends: List<EndIndex> }
+
+pub fn Index.new(known: Vocabulary) -> Index {
+  Index { ends: End.all.map(end => EndIndex(known, end)) }
+}
+
+// What hangs once a word that fits has been cut opposite. `word` is in outward order.
+fn after(hanging: Overhang, word: [u8]) -> Overhang? {
+  if word.size < hanging.letters.size {
+    Overhang { end: hanging.end, letters: hanging.letters[word.size..] }
+  } else if word.size > hanging.letters.size {
+    Overhang { end: hanging.end.opposite(), letters: word[hanging.letters.size..] }
+  } else {
+    none
+  }
+}
+
+// Cutting `word` at `end` leads to the place at position `to`.
+pub data Move { word: Size, end: End, to: Size }
+
+// One overhang. `distance` is the fewest words that close it, or more than `reach` if none were
+// seen.
+pub data Place { moves: List<Move> = [], distance: Int = reach + 1 }
+
+// The positions of the closed inscription, and of the overhang that was explored.
+pub const closed = 0
+pub const origin = 1
+
+// The origin has a move for every word that fits. Other places keep only moves toward an ending.
+pub fn Index.explore(self, from: Overhang) -> List<Place> {
+  var places: List<Place> = [Place { distance: 0 }, Place {}]
+  var positions = Map<Overhang, Size>(), frontier: List<(Size, Overhang)> = [(origin, from)]
+  for _ in 0..reach {
+    for (at, hanging) in replace(edit frontier, []) {
+      end = hanging.end.opposite()
+      index = @ends[Int(end)]
+      for word in index.fitting(hanging.letters) {
+        var to: Size = closed
+        if after(hanging, index.letters[word]) is some(next) {
+          to = positions.get_or_insert(next, places.size)
+          if to == places.size {
+            places.push(Place {})
+            frontier.push((to, next))
+          }
+        }
+
+        places[at].moves.push(Move { word, end, to })
+      }
+    }
+  }
+
+  measure(edit places)
+  places
+}
+
+fn measure(edit places: List<Place>) {
+  var distances = places.map(place => place.distance)
+  for _ in 0..reach {
+    for at, place in places {
+      for move in place.moves { distances[at] = min(distances[at], distances[move.to] + 1) }
+    }
+  }
+
+  for at in origin..places.size {
+    places[at].distance = distances[at]
+    if at != origin { places[at].moves.retain(move => distances[move.to] < reach) }
+  }
+}
