@@ -1,6 +1,7 @@
 // A small grammar of English, as steps between the stages of a sentence. Any words can be read
 // somehow, but each strain on the grammar has a cost. Steps can be followed in both directions,
 // which suits a text that grows at both ends.
+import ./plate { End }
 import ./senses { Class, Sense }
 
 const sentence_cost = 3
@@ -142,4 +143,39 @@ pub fn neighbor_cost(left: [u8], right: [u8]) -> Int {
   starts_with_vowel = "aeiou".has(right[0])
   is_wrong_article = left == (if starts_with_vowel { "a" } else { "an" }).bytes
   if is_wrong_article or left == right { broken_cost } else { 0 }
+}
+
+// A reading of some words, as far as it matters to the words that are added around them.
+pub data Span { left: Stage, right: Stage, cost: Int }
+
+pub fn Span.extended(self, end: End, step: Step) -> Span {
+  cost = @cost + step.cost
+  match end {
+    :left => Span { ..self, left: step.from, cost: cost + joint(step.to, @left).cost }
+    :right => Span { ..self, right: step.to, cost: cost + joint(@right, step.from).cost }
+  }
+}
+
+// The cost if no more words are added.
+pub fn Span.closed_cost(self) -> Int { @cost + @left.begin_cost + @right.end_cost }
+
+// The cheapest reading for each pair of outer stages, given each word's steps.
+pub fn spans(words: [List<Step>]) -> List<Span> {
+  require not words.is_empty()
+
+  var found = words[0].map(step => Span { left: step.from, right: step.to, cost: step.cost })
+  for choices in words[1..] {
+    var cheapest = Map<(Stage, Stage), Span>()
+    for span in found {
+      for step in choices {
+        next = span.extended(:right, step)
+        edit best = cheapest.get_or_insert((next.left, next.right), next)
+        if next.cost < best.cost { best = next }
+      }
+    }
+
+    found = cheapest.values()
+  }
+
+  found
 }

@@ -1,0 +1,157 @@
+// For each word that fits an overhang, finds an ending that reads well. It's a beam search over the
+// lookahead's map. It follows only moves that can still close in time, so a narrow beam may miss
+// the best ending, but never the only one.
+import ./grammar { Span, Stage, Step, neighbor_cost }
+import ./lookahead { Index, Move, Place, closed, origin, reach }
+import ./plate { Plate }
+import ./vocabulary { Vocabulary }
+import ./word { Word }
+
+const beam_width = 24
+
+// These are on the scale of the grammar's costs.
+const word_cost = 1
+const repeat_cost = 4
+const repeated_short_word_cost = 1
+const unfinished_cost = 3  // The most that the beam holds against an end that's in mid-sentence.
+
+// Words to cut one after another, each opposite the letters that then hang. Without a cost, it's
+// one word that has no ending in sight.
+pub data Line { words: List<Word>, cost: Int? }
+
+pub type Searcher { pub readonly known: Vocabulary, index: Index, steps: List<List<Step>> }
+
+pub fn Searcher.new(take known: Vocabulary) -> Searcher {
+  steps = known.entries.map(entry => grammar.steps(entry.senses))
+  Searcher { index: Index(known), steps, known }
+}
+
+// A line for each word that fits, cheapest first. An ending costs more for each letter by which it
+// adds fewer than `wanted_letters`.
+pub fn Searcher.lines(self, plate: Plate, wanted_letters: Int) -> List<Line> {
+  hanging = plate.overhang() else return []
+  search = Search {
+    searcher: self,
+    places: @index.explore(hanging),
+    used: Set.of(plate.words.map(word => word.letters)),
+    leftmost: plate.words[0].letters,
+    rightmost: plate.words[plate.words.size - 1].letters,
+    wanted_letters,
+  }
+
+  spans = grammar.spans(plate.words.map(word => grammar.steps(@known.senses(word))))
+  starts = spans.map(span => Path { span })
+  lines = search.places[origin].moves.map(first => search.best_line(starts, first))
+  lines.sorted_by(line => (line.cost is none, line.cost else 0))
+}
+
+type Search {
+  searcher: read Searcher,
+  places: List<Place>,
+  used: Set<List<u8>>,
+  leftmost: [u8],
+  rightmost: [u8],
+  wanted_letters: Int,
+}
+
+// A line that's being searched. The outer words are none until it has added one at that end.
+data Path {
+  span: Span,
+  place: Size = origin,
+  words: [Size; reach] = [0; reach],
+  size: Size = 0,
+  letters: Size = 0,
+  leftmost: Size? = none,
+  rightmost: Size? = none,
+}
+
+fn Search.word(self, word: Size) -> read Word { @searcher.known.entries[word].word }
+
+fn Search.best_line(self, starts: [Path], first: Move) -> Line {
+  var beam = copy starts, best: Path? = none
+  for depth in 0..reach {
+    var reached = Map<(Size, Stage, Stage), Path>()
+    for path in beam {
+      if depth == 0 {
+        @follow(path, first, edit reached, edit best)
+      } else {
+        for move in @places[path.place].moves { @follow(path, move, edit reached, edit best) }
+      }
+    }
+
+    beam = reached.values()
+    beam.sort_by_int(path => @promise(path))
+    beam.truncate(beam_width)
+  }
+
+  path = best else return Line { words: [@word(first.word)], cost: none }
+  Line { words: path.words[..path.size].map(word => @word(word)), cost: @final_cost(path) }
+}
+
+// Makes the move in each way that its word can be read, and keeps the cheapest paths.
+fn Search.follow(
+  self,
+  path: Path,
+  move: Move,
+  edit reached: Map<(Size, Stage, Stage), Path>,
+  edit best: Path?,
+) {
+  if path.size + 1 + @places[move.to].distance > reach { return }
+  moved = @moved(path, move)
+  for step in @searcher.steps[move.word] {
+    next = Path { ..moved, span: moved.span.extended(move.end, step) }
+    if best is some(found) and next.span.cost >= @final_cost(found) { continue }
+    if move.to != closed {
+      edit rival = reached.get_or_insert((next.place, next.span.left, next.span.right), next)
+      if next.span.cost < rival.span.cost { rival = next }
+    } else if best is not some(found) or @final_cost(next) < @final_cost(found) {
+      best = next
+    }
+  }
+}
+
+// The path after a move, with the costs that don't depend on how its word is read.
+fn Search.moved(self, path: Path, move: Move) -> Path {
+  letters = @word(move.word).letters
+  var next = Path {
+    ..path,
+    place: move.to,
+    size: path.size + 1,
+    letters: path.letters + letters.size,
+  }
+
+  next.words[path.size] = move.word
+  next.span.cost += word_cost
+  if @used.has(letters) or path.words[..path.size].has(move.word) {
+    next.span.cost += if letters.size <= 2 { repeated_short_word_cost } else { repeat_cost }
+  }
+
+  match move.end {
+    :left => {
+      next.span.cost += neighbor_cost(letters, @letters_or(path.leftmost, @leftmost))
+      next.leftmost = move.word
+    }
+    :right => {
+      next.span.cost += neighbor_cost(@letters_or(path.rightmost, @rightmost), letters)
+      next.rightmost = move.word
+    }
+  }
+
+  next
+}
+
+fn Search.letters_or(self, word: Size?, otherwise: [u8]) -> [u8] {
+  if word is some(added) { @word(added).letters } else { otherwise }
+}
+
+fn Search.final_cost(self, path: Path) -> Int {
+  path.span.closed_cost() + max(@wanted_letters - path.letters, 0)
+}
+
+// A guess at what a path will cost once it's closed.
+fn Search.promise(self, path: Path) -> Int {
+  path.span.cost
+    + @places[path.place].distance * word_cost
+    + min(path.span.left.begin_cost, unfinished_cost)
+    + min(path.span.right.end_cost, unfinished_cost)
+}

@@ -1,0 +1,27 @@
+import ./helpers { plate_of }
+
+fn found(listing: Str, marked: Str, wanted_letters: Int = 0) -> List<Text> {
+  Searcher(Vocabulary.parse(listing))
+    .lines(plate_of(marked), wanted_letters)
+    .map(
+      line => line.words.map(word => word.spelling).join(" ")
+        + if line.cost is none { "?" } else { "" }
+    )
+}
+
+test "a word with an ending several words away comes before one with none" {
+  expect found("cry: clan a plan panama man", "a [c]anal") == ["plan panama a man a", "clan?"]
+}
+
+test "the same letters are spelled in the way that reads as grammar" {
+  nouns = "name person: Dennis\n"
+  expect found(nouns + "past_intransitive: sinned\nconjunction: sin ned", "Dennis[]")[0] == "sinned"
+  expect found(nouns + "conjunction: sinned\npresent_transitive: sin\nname: Ned", "Dennis[]")[0]
+    == "sin Ned"
+}
+
+test "he takes a longer way round if more letters are wanted" {
+  listing = "name: star nostar\nadverb: on"
+  expect found(listing, "[]rats")[0] == "star"
+  expect found(listing, "[]rats", wanted_letters: 20)[0] == "nostar on"
+}
