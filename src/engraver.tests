@@ -1,0 +1,73 @@
+import ./helpers { Tiny, plate_of, tiny_text }
+import ./plate { openings }
+
+fn searcher_of(words: Str) -> Searcher { Searcher(Vocabulary.parse("name: {words}")) }
+
+fn proposed(words: Str, marked: Str) -> List<Text> {
+  propose(searcher_of(words), plate_of(marked), 0).map(proposal => proposal.cuts[0].word.spelling)
+}
+
+fn answered(words: Str, marked: Str) -> List<Text> {
+  answer(searcher_of(words), plate_of(marked), 0).map(cut => cut.word.spelling)
+}
+
+// "Lodestar" would leave LODE, and nothing begins with EDOL or a part of it.
+expect proposed("lodestar", "[]rats") == []
+expect proposed("lodestar Ed", "[]rats") == ["lodestar"]
+expect proposed("lodestar Ed star", "[]rats") == ["star"]
+
+expect answered("lodestar Ed", "[]rats") == []
+expect answered("a plan panama man", "[c]anal") == ["a", "plan"]
+
+test "he puts the middle where he can see an ending" {
+  chosen = choose(searcher_of("tac"), openings(helpers.phrase("cat"), 6), 0)
+  expect chosen.overhang()?.letters.size == 3
+}
+
+// The model is a text with a bar at its middle. It can go on if the two sides mirror so far.
+fn mirrors(text: Str) -> Bool {
+  (left, some(right)) = text.cut('|') else panic("no middle")
+  every i in 0..min(left.size, right.size) { left[left.size - 1 - i] == right[i] }
+}
+
+fn excess_on_left(text: Str) -> Int { 2 * text.cut('|').0.size + 1 - text.size }
+
+fn at_short_end(text: Str, word: Str) -> Text {
+  if excess_on_left(text) > 0 { "{text}{word}" } else { "{word}{text}" }
+}
+
+fn is_safe(text: Str, words: [Text]) -> Bool {
+  mirrors(text)
+    and (excess_on_left(text) == 0 or words.any(word => mirrors(at_short_end(text, word))))
+}
+
+fn closes_within(text: Str, words: [Text], count: Int) -> Bool {
+  mirrors(text)
+    and (excess_on_left(text) == 0
+      or (count > 0
+        and words.any(word => closes_within(at_short_end(text, word), words, count - 1))))
+}
+
+test "he proposes the words with an ending, or else the safe ones" (
+  listed: [Tiny; 5],
+  first: Tiny,
+  end: End,
+) {
+  words = Set.of(listed.map(tiny_text)).keys()
+  text = if end == :left { "{tiny_text(first)}|" } else { "|{tiny_text(first)}" }
+  ending = words.filter(word => closes_within(at_short_end(text, word), words, 7))
+  safe = words.filter(word => is_safe(at_short_end(text, word), words))
+
+  proposals = propose(searcher_of(words.join(" ")), plate_of(text.replace("|", "[]")), 0)
+  expect proposals.map(proposal => proposal.cuts[0].word.spelling).sorted()
+    == (if ending.is_empty() { safe } else { ending }).sorted()
+  for proposal in proposals {
+    expect proposal.has_ending() == not ending.is_empty()
+    var built = text
+    for cut in proposal.cuts {
+      built = at_short_end(built, cut.word.spelling)
+      expect is_safe(built, words)
+      expect word.spell(cut.plate.words) == built.replace("|", "").bytes
+    }
+  }
+}
