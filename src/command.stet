@@ -3,13 +3,15 @@ import unicode
 import ./plate { End }
 import ./word { Word }
 
-pub type Command = offer(words: Phrase, end: End?) | order(Order) | look
+pub type Command = offer(words: Phrase, end: End?) | pick(number: Int) | order(Order) | look
 
 pub type Phrase = List<Word> where it.size > 0
 
 // The commands that take nothing. Each is typed as a slash and its name.
 pub table Order | summary: Str {
-  undo          | "take back your last turn"
+  hint          | "see the ending that he has in mind for each proposal"
+  finish        | "have him cut the first of those endings"
+  undo          | "take back your last turn, and his answer to it"
   new           | "start a blank plate"
   help          | "show this list"
   quit          | "leave the workshop"
@@ -24,6 +26,7 @@ pub table Mistake | message: Str {
 pub fn parse(line: [u8]) -> Command {
   text = unicode.trim(line.utf8() else fail Mistake.not_letters)
   if text.is_empty() { return :look }
+  if text.to_int() is some(number) { return :pick(number) }
   command = text.strip_prefix("/") else return :offer(parse_phrase(text), none)
   (name, rest) = unicode.split_prefix_where(command, c => not c.is_space())
   if End.from_name(name.lower_ascii()) is some(end) { return :offer(parse_phrase(rest), end) }

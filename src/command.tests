@@ -5,6 +5,7 @@ expect parse("/left a man") == :offer(phrase("a man"), :left)
 expect parse("/RIGHT\tpanama") == :offer(phrase("panama"), :right)
 expect parse("/Undo") == :order(:undo)
 expect parse("undo") == :offer(phrase("undo"), none)
+expect parse("3") == :pick(3)
 expect parse(" ") == :look
 
 expect parse("café") fails :not_letters

@@ -2,6 +2,7 @@
 import cli
 import io
 import unicode/wrapping
+import ./vocabulary
 import ./workshop { Workshop }
 
 const line_width = 78.0
@@ -26,7 +27,7 @@ fn print(lines: [Text]) {
 
 fn main() -> u8 {
   _ = cli.read<Options>("inscription") catch e { return cli.report(e) }
-  var bench = Workshop(), input = io.stdin()
+  var bench = Workshop(vocabulary.standard()), input = io.stdin()
   print(workshop.greeting())
   while bench.is_open {
     line = (input.read_line() catch e { return io.report(1, "inscription: {e}") }) else break

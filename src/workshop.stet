@@ -1,16 +1,24 @@
 // A sitting with the engraver: takes each line that the player types, and returns the reply.
 import ./command { Order }
 import ./display
+import ./engraver { Cut, Proposal }
 import ./history { History }
 import ./plate { End, Plate, openings }
 import ./reading { read_words }
+import ./search { Searcher }
 import ./vocabulary { Vocabulary }
-import ./word { Word }
+import ./word { Word, spell }
 
-pub type Workshop { known: Vocabulary, history: History, pub readonly is_open: Bool = true }
+// He would rather not close an inscription until it has grown by this many letters.
+const worthy_letters = 26
 
-pub fn Workshop.new() -> Workshop {
-  Workshop { known: vocabulary.standard(), history: History() }
+// How many places he considers for the middle.
+const max_openings = 6
+
+pub type Workshop { searcher: Searcher, history: History, pub readonly is_open: Bool = true }
+
+pub fn Workshop.new(take known: Vocabulary) -> Workshop {
+  Workshop { searcher: Searcher(known), history: History() }
 }
 
 pub fn greeting() -> List<Text> {
@@ -18,16 +26,19 @@ pub fn greeting() -> List<Text> {
     "THE TWO-WAY INSCRIPTION",
     "",
     "A blank plate spins on the engraver's bench. Whatever is cut on its rim must read the same "
-      + "in both directions. Offer a word, and he will answer at the opposite end. /help lists "
-      + "the commands.",
+      + "in both directions. Offer a word, and he will answer at the opposite end. He is fond of "
+      + "words such as star, devil, banana and wolf. /help lists the commands.",
   ]
 }
 
 pub fn Workshop.reply(edit self, line: [u8]) -> List<Text> {
   typed = command.parse(line) catch mistake { return [mistake.message] }
   match typed {
-    :offer(words, end) => @offer(words, end)
+    :offer(words, end) => @offer(words, end) + command_reminder(words)
+    :pick(number) => @pick(number)
     :look => @show()
+    :order(:hint) => @hint()
+    :order(:finish) => @finish()
     :order(:undo) => @undo()
     :order(:new) => @start_again()
     :order(:help) => help()
@@ -39,17 +50,63 @@ pub fn Workshop.reply(edit self, line: [u8]) -> List<Text> {
 }
 
 fn Workshop.offer(edit self, words: [Word], chosen_end: End?) -> List<Text> {
-  plate = @history.current() else {
-    @history.record(openings(words, 1)[0])
-    return @show()
+  placings = placings(@history.current(), words, chosen_end)
+  if placings.is_empty() {
+    return ["That does not mirror the hanging letters, so it is not cut."] + @show()
   }
 
-  end = chosen_end else (plate.overhang()?.end.opposite() else :right)
-  extended = plate.extended(end, words)
-    else return ["That does not mirror the hanging letters, so it is not cut."] + @show()
+  plate = engraver.choose(@searcher, placings, @wanted_letters(placings[0]))
+  end = if @history.current() is some(before) {
+    if plate.half_letters() == before.half_letters() { End.right } else { End.left }
+  } else {
+    plate.overhang()?.end
+  }
 
-  @history.record(extended)
-  @show()
+  @take_turn(plate, end)
+}
+
+// Each plate that the player's words could make.
+fn placings(current: read Plate?, words: [Word], chosen_end: End?) -> List<Plate> {
+  plate = current else return openings(words, max_openings)
+  only_end = chosen_end else plate.overhang()?.end.opposite()
+  ends: List<End> = if only_end is some(end) { [end] } else { [:right, :left] }
+  ends.filter_map(end => plate.extended(end, words))
+}
+
+fn Workshop.pick(edit self, number: Int) -> List<Text> {
+  proposals = @proposals()
+  if not (1 <= number <= proposals.size) { return ["He has made no proposal with that number."] }
+  cut = proposals[number - 1].cuts[0]
+  @take_turn(cut.plate, cut.end)
+}
+
+// Records the player's words together with his answer, so that one undo takes back both.
+fn Workshop.take_turn(edit self, plate: Plate, players_end: End?) -> List<Text> {
+  hanging = plate.overhang() else return @leave(plate, "Your word closes it.")
+  if hanging.end != players_end {
+    return @leave(plate, "Letters still hang at his end, so he waits for you.")
+  }
+
+  cuts = engraver.answer(@searcher, plate, @wanted_letters(plate))
+  last = cuts.last() else return @leave(
+    plate,
+    "He sees no ending from here, and holds his chisel. Go on by yourself, or /undo.",
+  )
+  @leave(last.plate, "He answers on the {last.end.name}: \"{phrase_of(cuts)}\".")
+}
+
+fn Workshop.finish(edit self) -> List<Text> {
+  if @history.current()?.overhang() is none { return ["No letters are hanging."] }
+  proposals = @proposals()
+  best = proposals.first_where(proposal => proposal.has_ending())
+    else return ["He sees no ending from here. Go on by yourself, or /undo."]
+  @leave(best.last_plate(), "He bends to the plate, and cuts the ending.")
+}
+
+// Ends a turn with this plate on the bench.
+fn Workshop.leave(edit self, plate: Plate, remark: Str) -> List<Text> {
+  @history.record(plate)
+  [remark] + @show()
 }
 
 fn Workshop.undo(edit self) -> List<Text> {
@@ -62,24 +119,79 @@ fn Workshop.start_again(edit self) -> List<Text> {
   @show()
 }
 
+fn Workshop.proposals(self) -> List<Proposal> {
+  plate = @history.current() else return []
+  engraver.propose(@searcher, plate, @wanted_letters(plate))
+}
+
+// How many more letters he'd like on this plate. He counts from when it was last blank or closed.
+fn Workshop.wanted_letters(self, plate: Plate) -> Int {
+  settled = @history.plates.last_where(past => past?.overhang() is none)
+    else panic("the first plate is blank")
+  settled_letters = if settled is some(past) { spell(past.words).size } else { 0 }
+  settled_letters + worthy_letters - spell(plate.words).size
+}
+
+fn Workshop.text(self, plate: Plate) -> Text { read_words(@searcher.known, plate.words).text() }
+
 fn Workshop.show(self) -> List<Text> {
   plate = @history.current() else return ["The plate is blank. Offer any word."]
-  text = read_words(@known, plate.words).text()
+  text = @text(plate)
   hanging = plate.overhang() else return ["", "    {text}", "", "The inscription is closed."]
-  [
+  var lines: List<Text> = [
     "",
-    "    {display.marked(text, plate)}",
+    "    {display.marked(text.trim_chars(final_marks), plate)}",
     "",
     "Hanging on the {hanging.end.name}: {display.hanging_letters(hanging)}. "
       + "The {hanging.end.opposite().name} end wants {display.wanted_letters(hanging)}",
   ]
+
+  proposals = @proposals()
+  lines.push(if proposals.is_empty() { "He has no word for it." } else { "He proposes:" })
+  lines + numbered(proposals, outlook)
+}
+
+const final_marks = ascii_set(".?!")
+
+fn Workshop.hint(self) -> List<Text> {
+  endings = @proposals().filter(proposal => proposal.has_ending())
+  if endings.is_empty() { return ["He has no ending in mind."] }
+  ["He has these endings in mind:"] + numbered(endings, ending => @text(ending.last_plate()))
+}
+
+// A line for each proposal, with its number, its word and a description.
+fn numbered(proposals: [Proposal], describe: fn(Proposal) -> Text) -> List<Text> {
+  List.filled_by(proposals.size, at => {
+    "  {at + 1}. {proposals[at].cuts[0].word.spelling.pad_end(10)} {describe(proposals[at])}"
+  })
+}
+
+fn outlook(proposal: Proposal) -> Text {
+  hanging = proposal.cuts[0].plate.overhang() else return "closes the inscription"
+  leaves = "leaves {display.hanging_letters(hanging)} on the {hanging.end.name}"
+  if not proposal.has_ending() { return "{leaves}, with no ending in sight" }
+  "{leaves}, {(proposal.cuts.size - 1).with_noun("word", "words")} from an ending"
+}
+
+// The words of cuts that are all at one end, in reading order.
+fn phrase_of(cuts: [Cut]) -> Text {
+  spellings = cuts.map(cut => cut.word.spelling)
+  (if cuts[0].end == :left { spellings.reversed() } else { spellings }).join(" ")
+}
+
+// Any word may be offered, even "undo", but the player may have meant the command.
+fn command_reminder(words: [Word]) -> List<Text> {
+  [word] = words else return []
+  order = Order.from_name(word.spelling.lower_ascii()) else return []
+  ["(That was taken as a word. For the command, type /{order.name}.)"]
 }
 
 fn help() -> List<Text> {
   var lines: List<Text> = [
     "  WORDS         offer a word or a phrase for the end that wants letters",
-    "  /left WORDS   offer them for the left end",
-    "  /right WORDS  offer them for the right end",
+    "  NUMBER        take one of his proposals",
+    "  /left WORDS   offer words for the left end",
+    "  /right WORDS  offer words for the right end",
   ]
   for order in Order.all { lines.push("  /{order.name.pad_end(12)} {order.summary}") }
   lines + ["[Brackets] hold the hanging letters, and (a) or | marks the middle."]

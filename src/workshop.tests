@@ -1,7 +1,9 @@
+import ./helpers { Tiny, tiny_text }
+
 fn Workshop.say(edit self, line: Str) -> Text { @reply(line).join("\n") }
 
 test "the hanging letters follow each word and each undo" {
-  var bench = Workshop()
+  var bench = Workshop(Vocabulary.parse(""))
   expect bench.say("xqz").contains("Hanging on the right: QZ. The left end wants -ZQ")
   expect bench.say("/right jq").contains("Hanging on the right: QZJQ.")
   expect bench.say("zq").contains("Hanging on the right: JQ.")
@@ -10,7 +12,7 @@ test "the hanging letters follow each word and each undo" {
 }
 
 test "a refused word changes nothing" {
-  var bench = Workshop()
+  var bench = Workshop(Vocabulary.parse(""))
   _ = bench.say("xqz")
   before = bench.history
   expect bench.say("star").starts_with("That does not mirror")
@@ -19,9 +21,111 @@ test "a refused word changes nothing" {
 }
 
 test "a new plate can be taken back, and a blank one can't" {
-  var bench = Workshop()
+  var bench = Workshop(Vocabulary.parse(""))
   expect bench.say("/undo") == "There is nothing to take back."
   _ = bench.say("xqz")
   expect bench.say("/new").starts_with("The plate is blank.")
   expect bench.say("/undo").contains("Hanging on the right: QZ.")
+}
+
+fn panama_bench() -> Workshop {
+  Workshop(Vocabulary.parse("article: a\nnoun: man plan canal\nname: Panama"))
+}
+
+test "he answers at the opposite end, and one undo takes back both words" {
+  var bench = panama_bench()
+  opening = bench.say("canal")
+  expect opening == """
+    He answers on the left: "plan a".
+
+        [P]lan. A (c)anal ...
+
+    Hanging on the left: P. The right end wants P-
+    He proposes:
+      1. Panama     leaves ANAMA on the right, 3 words from an ending
+    """
+  expect bench.say("/hint").contains("A man, a plan, a canal, Panama.")
+  expect bench.say("2") == "He has made no proposal with that number."
+  expect bench.say("1").starts_with("He answers on the left: \"a man a\".")
+  expect opening.ends_with(bench.say("/undo").cut('\n').1 else panic("one line"))
+  expect bench.say("/finish").contains("A man, a plan, a canal, Panama.")
+  expect bench.say("/finish") == "No letters are hanging."
+}
+
+test "he waits if the letters still hang at his end, and says so if he's stuck" {
+  var bench = panama_bench()
+  _ = bench.say("canal")
+  expect bench.say("pzq").starts_with("He sees no ending from here")
+  expect bench.say("/finish").starts_with("He sees no ending from here")
+  expect bench.say("/hint") == "He has no ending in mind."
+  expect bench.say("z").starts_with("Letters still hang at his end")
+}
+
+test "a closed inscription can be opened again at either end" {
+  var bench = panama_bench()
+  _ = bench.say("level")
+  expect bench.say("/left nam").starts_with("He answers on the right: \"man\".")
+  expect bench.say("/right nalp").starts_with("He answers on the left: \"plan\".")
+}
+
+expect panama_bench().reply("quit").last()
+  == "(That was taken as a word. For the command, type /quit.)"
+
+type Play = word(Tiny) | left(Tiny) | right(Tiny) | first | second | finish | undo | new
+
+fn Play.line(self) -> Text {
+  match self {
+    :word(tiny) => tiny_text(tiny)
+    :left(tiny) => "/left {tiny_text(tiny)}"
+    :right(tiny) => "/right {tiny_text(tiny)}"
+    :first => "1"
+    :second => "2"
+    :finish => "/finish"
+    :undo => "/undo"
+    :new => "/new"
+  }
+}
+
+fn only_letters(text: Str) -> List<u8> {
+  text.lower_ascii().bytes.filter(byte => byte is 'a'..='z')
+}
+
+// Works out what should hang from the printed inscription alone, by pairing off letters outward.
+fn check_screen(screen: [Text]) {
+  inscription = screen.first_where(line => line.starts_with("    ")) else return
+  (before, some(after)) = inscription.lower_ascii()
+      .replace("(a)", "|")
+      .replace("(b)", "|")
+      .cut('|') else {
+    expect only_letters(inscription) == only_letters(inscription).reversed()
+    expect screen.has("The inscription is closed.")
+    return
+  }
+
+  var left = only_letters(before), right = only_letters(after)
+  while not left.is_empty() and not right.is_empty() { expect left.pop() == right.remove(0) }
+  unmatched = left + right
+  expect not unmatched.is_empty()
+  expect only_letters((inscription.cut('[').1 else "").cut(']').0) == unmatched
+  end = if left.is_empty() { "right" } else { "left" }
+  said = "Hanging on the {end}: {unmatched.utf8_lossy().upper_ascii()}."
+  expect screen.any(line => line.starts_with(said))
+}
+
+test "every screen of a game is true, and an undo brings back the one before" (
+  listed: [Tiny; 4],
+  plays: [Play; 12],
+) {
+  var bench = Workshop(Vocabulary.parse("name: " + listed.map(tiny_text).join(" ")))
+  var screens: List<List<Text>> = [bench.reply("")]
+  for play in plays {
+    check_screen(bench.reply(play.line()))
+    screen = bench.reply("")
+    if play == :undo {
+      if screens.size > 1 { _ = screens.pop() }
+      expect screen == screens.last()
+    } else if screen != screens.last() {
+      screens.push(screen)
+    }
+  }
 }
