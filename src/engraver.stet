@@ -27,13 +27,17 @@ fn continues(word: Word, hanging: Overhang) -> Bool {
 }
 
 // His best words for the end that wants letters. He offers words that have no ending in sight only
-// if he has no others.
+// if he has no others, and if any word would close the inscription, he offers one that does.
 pub fn propose(searcher: Searcher, plate: Plate, wanted_letters: Int) -> List<Proposal> {
   claim every proposal in result {
     every cut in proposal.cuts { can_go_on(searcher.known, cut.plate) }
   }
 
-  lines = searcher.lines(plate, wanted_letters)
+  var lines = searcher.lines(plate, wanted_letters)
+  if lines.find_where(closes_at_once) is some(at) and at >= max_proposals {
+    lines.swap(at, max_proposals - 1)
+  }
+
   sees_ending = lines.any(line => line.cost is not none)
   var proposals = List<Proposal>()
   for line in lines {
@@ -43,6 +47,8 @@ pub fn propose(searcher: Searcher, plate: Plate, wanted_letters: Int) -> List<Pr
 
   proposals
 }
+
+fn closes_at_once(line: Line) -> Bool { line.cost is not none and line.words.size == 1 }
 
 // Returns none if a word of the line leaves an overhang that he couldn't continue.
 fn try_line(known: Vocabulary, from: Plate, line: Line) -> Proposal? {

@@ -19,6 +19,15 @@ expect proposed("lodestar Ed star", "[]rats") == ["star"]
 expect answered("lodestar Ed", "[]rats") == []
 expect answered("a plan panama man", "[c]anal") == ["a", "plan"]
 
+test "a word that closes is proposed, even if he would rather go on" {
+  searcher = Searcher(
+    Vocabulary.parse("name: star nostar pastar mastar hastar lastar\nadverb: on ap am ah al")
+  )
+  proposals = propose(searcher, plate_of("[]rats"), 99)
+  expect proposals.size == max_proposals
+  expect proposals.last()?.cuts.size == 1
+}
+
 test "he puts the middle where he can see an ending" {
   chosen = choose(searcher_of("tac"), openings(helpers.phrase("cat"), 6), 0)
   expect chosen.overhang()?.letters.size == 3
