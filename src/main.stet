@@ -8,9 +8,11 @@ import ./workshop { Workshop }
 const line_width = 78.0
 
 // Build a palindrome outward from its middle with an engraver. Type /help once it has started.
-data Options {}
+data Options {
+  seed: Int?,  // the same seed and the same words give the same game
+}
 
-Options is cli.Cli
+Options is cli.Cli { seed as "--seed N" }
 
 // Prose is wrapped. An indented line is already laid out, so it's printed whole.
 fn print(lines: [Text]) {
@@ -26,8 +28,9 @@ fn print(lines: [Text]) {
 }
 
 fn main() -> u8 {
-  _ = cli.read<Options>("inscription") catch e { return cli.report(e) }
-  var bench = Workshop(vocabulary.standard()), input = io.stdin()
+  options = cli.read<Options>("inscription") catch e { return cli.report(e) }
+  seed = options.seed else Random.below(1 << 32)
+  var bench = Workshop(vocabulary.standard(), seed), input = io.stdin()
   print(workshop.greeting())
   while bench.is_open {
     line = (input.read_line() catch e { return io.report(1, "inscription: {e}") }) else break

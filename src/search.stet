@@ -1,6 +1,7 @@
 // For each word that fits an overhang, finds an ending that reads well. It's a beam search over the
 // lookahead's map. It follows only moves that can still close in time, so a narrow beam may miss
 // the best ending, but never the only one.
+import random
 import ./grammar { Span, Stage, Step, neighbor_cost }
 import ./lookahead { Index, Move, Place, closed, origin, reach }
 import ./plate { Plate }
@@ -11,6 +12,7 @@ const beam_width = 24
 
 // These are on the scale of the grammar's costs.
 const word_cost = 1
+const whim_cost = 1
 const repeat_cost = 4
 const repeated_short_word_cost = 1
 const unfinished_cost = 3  // The most that the beam holds against an end that's in mid-sentence.
@@ -19,11 +21,25 @@ const unfinished_cost = 3  // The most that the beam holds against an end that's
 // one word that has no ending in sight.
 pub data Line { words: List<Word>, cost: Int? }
 
-pub type Searcher { pub readonly known: Vocabulary, index: Index, steps: List<List<Step>> }
+pub type Searcher {
+  pub readonly known: Vocabulary,
+  index: Index,
+  steps: List<List<Step>>,
+  whims: List<Int>,
+}
 
-pub fn Searcher.new(take known: Vocabulary) -> Searcher {
+// A seed gives him a slight distaste for some words, so that sittings differ.
+pub fn Searcher.new(take known: Vocabulary, seed: Int? = none) -> Searcher {
+  var whims = List.filled(known.entries.size, 0)
+  if seed is some(number) {
+    var rng = random.new(number)
+    for edit whim in whims {
+      if rng.below(3) == 0 { whim = whim_cost }
+    }
+  }
+
   steps = known.entries.map(entry => grammar.steps(entry.senses))
-  Searcher { index: Index(known), steps, known }
+  Searcher { index: Index(known), steps, whims, known }
 }
 
 // A line for each word that fits, cheapest first. An ending costs more for each letter by which it
@@ -121,7 +137,7 @@ fn Search.moved(self, path: Path, move: Move) -> Path {
   }
 
   next.words[path.size] = move.word
-  next.span.cost += word_cost
+  next.span.cost += word_cost + @searcher.whims[move.word]
   if @used.has(letters) or path.words[..path.size].has(move.word) {
     next.span.cost += if letters.size <= 2 { repeated_short_word_cost } else { repeat_cost }
   }

@@ -17,8 +17,8 @@ const max_openings = 6
 
 pub type Workshop { searcher: Searcher, history: History, pub readonly is_open: Bool = true }
 
-pub fn Workshop.new(take known: Vocabulary) -> Workshop {
-  Workshop { searcher: Searcher(known), history: History() }
+pub fn Workshop.new(take known: Vocabulary, seed: Int? = none) -> Workshop {
+  Workshop { searcher: Searcher(known, seed), history: History() }
 }
 
 pub fn greeting() -> List<Text> {
