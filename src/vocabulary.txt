@@ -141,11 +141,11 @@ verb motion: leave/left enter climb cross follow lead/led drive/drove stir/stirr
 verb motion: drop/dropped dip/dipped sink/sank flap/flapped wag/wagged wave swing/swung start return
 transitive motion: pull push drag/dragged tow tug/tugged lug/lugged lift raise toss throw/threw
 transitive motion: lob/lobbed carry bring/brought send/sent deliver chase evade elude reverse visit
-verb sense: see/saw hear/heard look watch know/knew feel/felt think/thought learn read/read smell
-verb sense: taste notice remember forget/forgot wonder guess dream care mind doubt believe
+verb sense: see/saw hear/heard watch know/knew feel/felt think/thought learn read/read smell
+verb sense: taste notice remember forget/forgot guess dream care mind doubt believe
 transitive sense: eye spot/spotted spy note find/found seek/sought meet/met scan/scanned view
 transitive sense: sense test rate deem regard ogle heed fear dread miss need want detect
-intransitive sense: peep peer stare gaze gape listen muse ponder wake/woke nod/nodded blink wink
+intransitive sense: wonder look peep peer stare gaze gape listen muse ponder wake/woke nod/nodded blink wink
 verb speech: sing/sang speak/spoke tell/told call ask answer cry yell hum/hummed chant preach write/wrote
 verb speech: beg/begged swear/swore spell recite repeat whisper refer/referred rhyme teach/taught
 transitive speech: say/said name utter cite dub/dubbed hail greet warn urge order summon edit
@@ -191,3 +191,26 @@ adjective: apt inept lax wan wry coy snug prim trim spry rash lewd gaunt stout o
 adjective: animal human elite ideal inner outer upper utter total usual same other own mere sheer
 adjective: living loving dying rising burning sleeping singing gnawing running spinning raging
 adjective: debased deified reviled reversed devout decent dire eldest naughty right wrong rough tough
+
+# These are chosen because they help to spell common words backward.
+name person: Gil Abe Ali Eno Eda Ava Elmo Emir Erma Esme Etta Ewan Edie Gail Geno Ivo Lem Lorna Nita
+name person: Ned Ren Ria Rod Sol Tara Tia Vi Wat Yul Lev Nik Nils Enos Elia Ebba Sabra Tobias Ness
+name person: Elle Elma Ilsa Isa Nadia Nola Remy Renee Reba Remus Selma Tessa Dee Dot Edith Kate Zed
+name place: Alaska Arabia Avalon Delhi Essen Gaza Kenya Libya Malta Nile Ural Yale Yemen Zion Tokyo
+noun person: dweller fop hag seaman/seamen tyro sheriff scholar stranger traveler gambler ninja
+noun beast: eft erne kit ocelot tapir llama iguana impala newt sable stoat skua tit yeti kraken
+noun tool: erg ohm amp rig sash sling tiller trowel lasso oboe ewer easel epee ukulele spittoon
+noun place: loo loch ravine eddy rill sill tundra ghetto dojo lagoon plaza pagoda marina nook
+noun notion: whole rut lapse niche nuance revolt ordeal ethos drawback gig tic sleight lull rap
+noun word: pact epigram epitaph elegy limerick hint gloss ditty retort remark recap rebus nod yarn
+mass food: eel liver nutmeg oregano pepper ginger maize malt rye sago taro tuna yeast wheat whey
+mass notion: ado aid esteem ego elan glee malaise mirth regret repose revenge sloth tact woe ruth
+intransitive motion: evolve revolve revolt swerve sprint stomp stumble tiptoe retire recede erupt
+intransitive rest: yawn sneer snoop seem snooze dawdle linger loom lurk nestle recur/recurred revel
+intransitive speech: yelp yodel bleat neigh mutter murmur retort lament orate prattle sneeze
+transitive craft: emboss enamel erect gild hew knead mesh mint redraw/redrew renew reset/reset retool
+transitive craft: rig/rigged sift smelt solder stack stitch tile trim/trimmed whet/whetted
+transitive gift: elect emulate endow enlist entrap/entrapped obtain omit/omitted recall regain retain
+transitive harm: gore gut/gutted nick rend/rent repeal reprove scold slam/slammed smite/smote spank
+adjective: nee naif nifty niggling nimble ninth nether neutral novel oval olden regular remiss retro
+adjective: sly sleek snide solo staid stark suave tacit taut tepid tawny yellow purple eager edgy
