@@ -13,8 +13,9 @@ fn play(input: Str, seed: Int = 1) -> Text {
   output
 }
 
-test "a palindrome closes at once" with scenarios {
-  expect play("never odd or even\n").contains("The inscription is closed.")
+test "a palindrome closes at once, and is explained" with scenarios {
+  output = play("never odd or even\n")
+  expect output.contains("The inscription is closed.") and output.contains("D meets D")
 }
 
 test "nothing is read after /quit" with scenarios {

@@ -2,6 +2,7 @@
 import ./command { Order }
 import ./display
 import ./engraver { Cut, Proposal }
+import ./explanation
 import ./history { History }
 import ./plate { End, Plate, openings }
 import ./reading { read_words }
@@ -103,10 +104,19 @@ fn Workshop.finish(edit self) -> List<Text> {
   @leave(best.last_plate(), "He bends to the plate, and cuts the ending.")
 }
 
-// Ends a turn with this plate on the bench.
+// Ends a turn with this plate on the bench, and explains it if it's closed.
 fn Workshop.leave(edit self, plate: Plate, remark: Str) -> List<Text> {
   @history.record(plate)
-  [remark] + @show()
+  var lines: List<Text> = [remark] + @show()
+  if plate.is_closed() {
+    for paragraph in explanation.explain(read_words(@searcher.known, plate.words)) {
+      lines += ["", paragraph]
+    }
+
+    lines += ["", "Offer a word to build on outward, or type /new or /quit."]
+  }
+
+  lines
 }
 
 fn Workshop.undo(edit self) -> List<Text> {
