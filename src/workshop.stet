@@ -6,6 +6,7 @@ import ./explanation
 import ./history { History }
 import ./plate { End, Plate, openings }
 import ./reading { read_words }
+import ./rim
 import ./search { Searcher }
 import ./vocabulary { Vocabulary }
 import ./word { Word, spell }
@@ -147,7 +148,8 @@ fn Workshop.text(self, plate: Plate) -> Text { read_words(@searcher.known, plate
 fn Workshop.show(self) -> List<Text> {
   plate = @history.current() else return ["The plate is blank. Offer any word."]
   text = @text(plate)
-  hanging = plate.overhang() else return ["", "    {text}", "", "The inscription is closed."]
+  hanging = plate.overhang() else return closed_view(plate, text)
+
   var lines: List<Text> = [
     "",
     "    {display.marked(text.trim_chars(final_marks), plate)}",
@@ -159,6 +161,13 @@ fn Workshop.show(self) -> List<Text> {
   proposals = @proposals()
   lines.push(if proposals.is_empty() { "He has no word for it." } else { "He proposes:" })
   lines + numbered(proposals, outlook)
+}
+
+fn closed_view(plate: Plate, text: Str) -> List<Text> {
+  var lines: List<Text> = [""]
+  for row in rim.draw(spell(plate.words)) { lines.push("      {row}".trim_end()) }
+  if lines.last() != "" { lines.push("") }
+  lines + ["    {text}", "", "The inscription is closed."]
 }
 
 const final_marks = ascii_set(".?!")

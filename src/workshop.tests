@@ -92,7 +92,7 @@ fn only_letters(text: Str) -> List<u8> {
 
 // Works out what should hang from the printed inscription alone, by pairing off letters outward.
 fn check_screen(screen: [Text]) {
-  inscription = screen.first_where(line => line.starts_with("    ")) else return
+  inscription = screen.last_where(line => line.starts_with("    ")) else return
   (before, some(after)) = inscription.lower_ascii()
       .replace("(a)", "|")
       .replace("(b)", "|")
