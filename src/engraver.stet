@@ -19,10 +19,20 @@ pub fn Proposal.has_ending(self) -> Bool { @last_plate().is_closed() }
 // Whether the plate is closed, or would accept one of his words opposite its hanging letters.
 spec fn can_go_on(known: Vocabulary, plate: Plate) -> Bool {
   hanging = plate.overhang() else return true
-  any entry in known.entries { continues(entry.word, hanging) }
+  any entry in known.entries { mirrors(entry.word.letters, hanging) }
+}
+
+// A word on the right meets the hanging letters with its first letter, and one on the left with its
+// last.
+spec fn mirrors(letters: [u8], hanging: Overhang) -> Bool {
+  every i in 0..min(letters.size, hanging.letters.size) {
+    hanging.letters[i] == letters[if hanging.end == :left { i } else { letters.size - 1 - i }]
+  }
 }
 
 fn continues(word: Word, hanging: Overhang) -> Bool {
+  claim result == mirrors(word.letters, hanging)
+
   agree(hanging.letters, hanging.end.opposite().outward(word.letters))
 }
 
