@@ -11,3 +11,14 @@
 4. My word is refused only if it doesn't mirror the hanging letters, and a refusal changes nothing.
 5. An undo puts the plate back exactly as it was before my last turn.
 6. The engraver answers at the end opposite my word, and an ending that he promises really closes the inscription.
+
+## Other rules
+- A word is of the letters A to Z, with any apostrophes inside it. Other punctuation separates words, and a digit or an accented letter is refused.
+- The engraver chooses where in the first offer the middle falls, and that decides whose end is whose, even after `/left` or `/right`. A first offer that's a palindrome closes at once.
+- His answer is as many words as it takes to absorb the hanging letters. He cuts none unless he sees an ending.
+- He makes at most five proposals. If a word of his would close the inscription, one of them does. He proposes words with no ending in sight only if he has no others, and says so.
+- He would rather not close an inscription until it has 26 letters, or 26 more than when it last closed.
+- A closed inscription can be built on. He chooses the end, unless the player does.
+- He sets the capitals and punctuation by his own reading, and they may change as words are added. He guesses what an unknown word is from its shape, and takes a capitalized one for a name.
+- He expounds at most three sentences, and doesn't draw a plate of more than 96 letters.
+- `/finish` and `/new` are turns, and can be undone. An empty line shows the plate again. Nothing is saved.
