@@ -36,10 +36,21 @@ pub type Plate {
   claim spelled(@words) == @left.reversed() + @middle + @right
   claim every i in 0..min(@left.size, @right.size) { @left[i] == @right[i] }
 
+// Whether the letters that face each other across this middle are all the same.
+spec fn mirror_at(letters: [u8], half_letters: Int) -> Bool {
+  every at in 0..letters.size {
+    if 0 <= half_letters - 1 - at < letters.size { letters[half_letters - 1 - at] == letters[at] }
+  }
+}
+
 // Starts an inscription, with its middle after `half_letters` halves of a letter. So an odd number
 // puts it on a letter, and an even one between two. Returns none if the words don't mirror there.
 pub fn Plate.begin(words: [Word], half_letters: Size) -> Plate? {
-  claim if result is some(plate) { plate.words == words }
+  claim (result is not none)
+    == (half_letters <= 2 * spelled(words).size and mirror_at(spelled(words), half_letters))
+  claim if result is some(plate) {
+    plate.words == words and plate.half_letters() == half_letters
+  }
 
   letters = spell(words)
   if half_letters > 2 * letters.size { return none }
@@ -124,12 +135,25 @@ pub fn Plate.extended(self, end: End, words: [Word]) -> Plate? {
   }
 }
 
-// The ways to start an inscription with these words, with the fewest letters hanging first. There
-// are always some, since the middle can be at either edge.
+// The ways to start an inscription with these words, with the fewest letters hanging first.
 pub fn openings(words: [Word], at_most: Size) -> List<Plate> {
+  // Any words can start one, since the middle can be at either edge.
+  claim never panics
+  claim if at_most > 0 { result.size > 0 }
+  claim every plate in result { plate.words == words }
+
+  // A palindrome can close at once.
+  claim if at_most > 0 and spelled(words).reversed() == spelled(words) { result[0].is_closed() }
+
   letters = spell(words)
   var plates = List<Plate>()
   for hanging in 0..=letters.size {
+    invariant if hanging == 0 {
+      plates.is_empty()
+    } else if at_most > 0 and is_palindrome(letters) {
+      plates.size > 0 and plates[0].is_closed()
+    }
+
     matched = letters.size - hanging
     if plates.size < at_most and is_palindrome(letters[..matched]) {
       plates.push(Plate.begin(words, matched) else panic("a palindrome mirrors"))
