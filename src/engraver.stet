@@ -3,7 +3,7 @@
 import ./plate { End, Overhang, Plate, agree }
 import ./search { Line, Searcher }
 import ./vocabulary { Vocabulary }
-import ./word { Word }
+import ./word { Word, spelled }
 
 const max_proposals = 5
 
@@ -14,24 +14,40 @@ pub data Cut { word: Word, end: End, plate: Plate }
 pub data Proposal { cuts: List<Cut> } where cuts.size > 0
 
 pub fn Proposal.last_plate(self) -> read Plate { @cuts[@cuts.size - 1].plate }
-pub fn Proposal.has_ending(self) -> Bool { @last_plate().is_closed() }
+
+pub fn Proposal.has_ending(self) -> Bool {
+  // An ending that he promises reads the same backward.
+  claim if result {
+    spelled(@last_plate().words).reversed() == spelled(@last_plate().words)
+  }
+
+  @last_plate().is_closed()
+}
 
 // Whether the plate is closed, or would accept one of his words opposite its hanging letters.
 spec fn can_go_on(known: Vocabulary, plate: Plate) -> Bool {
   hanging = plate.overhang() else return true
-  any entry in known.entries { mirrors(entry.word.letters, hanging) }
+  any entry in known.entries { hanging.is_mirrored_by(entry.word.letters) }
 }
 
-// A word on the right meets the hanging letters with its first letter, and one on the left with its
-// last.
-spec fn mirrors(letters: [u8], hanging: Overhang) -> Bool {
-  every i in 0..min(letters.size, hanging.letters.size) {
-    hanging.letters[i] == letters[if hanging.end == :left { i } else { letters.size - 1 - i }]
+// Whether he may make this cut on `before`: it adds its word at its end, the word is one of his, it
+// faces the hanging letters, and he could go on from it.
+pub spec fn may_cut(known: Vocabulary, before: Plate, cut: Cut) -> Bool {
+  cut.plate.adds(before, cut.end, [cut.word])
+    and known.has(cut.word)
+    and (before.overhang() is some(hanging) and hanging.end != cut.end)
+    and can_go_on(known, cut.plate)
+}
+
+// Whether he may make these cuts one after another, starting on `from`.
+pub spec fn may_cut_all(known: Vocabulary, from: Plate, cuts: [Cut]) -> Bool {
+  every at, cut in cuts {
+    may_cut(known, if at == 0 { from } else { cuts[at - 1].plate }, cut)
   }
 }
 
 fn continues(word: Word, hanging: Overhang) -> Bool {
-  claim result == mirrors(word.letters, hanging)
+  claim result == hanging.is_mirrored_by(word.letters)
 
   agree(hanging.letters, hanging.end.opposite().outward(word.letters))
 }
@@ -39,9 +55,9 @@ fn continues(word: Word, hanging: Overhang) -> Bool {
 // His best words for the end that wants letters. He offers words that have no ending in sight only
 // if he has no others, and if any word would close the inscription, he offers one that does.
 pub fn propose(searcher: Searcher, plate: Plate, wanted_letters: Int) -> List<Proposal> {
-  claim every proposal in result {
-    every cut in proposal.cuts { can_go_on(searcher.known, cut.plate) }
-  }
+  claim every proposal in result { may_cut_all(searcher.known, plate, proposal.cuts) }
+  claim every proposal in result { proposal.last_plate().keeps(plate) }
+  claim result.size <= 5
 
   var lines = searcher.lines(plate, wanted_letters)
   if lines.find_where(closes_at_once) is some(at) and at >= max_proposals {
@@ -62,12 +78,14 @@ fn closes_at_once(line: Line) -> Bool { line.cost is not none and line.words.siz
 
 // Returns none if a word of the line leaves an overhang that he couldn't continue.
 fn try_line(known: Vocabulary, from: Plate, line: Line) -> Proposal? {
-  claim if result is some(proposal) {
-    every cut in proposal.cuts { can_go_on(known, cut.plate) }
-  }
+  proved require every word in line.words { known.has(word) }
+  claim if result is some(proposal) { may_cut_all(known, from, proposal.cuts) }
+  claim if result is some(proposal) { proposal.last_plate().keeps(from) }
 
   var cuts = List<Cut>()
   for word in line.words {
+    invariant if cuts.last() is some(cut) { cut.plate.keeps(from) }
+
     before = if cuts.last() is some(cut) { cut.plate } else { from }
     end = (before.overhang() else panic("a line stops where it closes")).end.opposite()
     plate = before.extended(end, [word]) else panic("the search only uses words that fit")
@@ -85,7 +103,11 @@ fn try_line(known: Vocabulary, from: Plate, line: Line) -> Proposal? {
 // The words that he cuts opposite the hanging letters, until he has absorbed them all. He cuts none
 // unless he sees an ending.
 pub fn answer(searcher: Searcher, plate: Plate, wanted_letters: Int) -> List<Cut> {
-  claim every cut in result { can_go_on(searcher.known, cut.plate) }
+  claim may_cut_all(searcher.known, plate, result)
+  claim every cut in result { plate.overhang() is some(hanging) and cut.end != hanging.end }
+
+  // He doesn't stop while letters still hang at the end that he's answering.
+  claim if result.last() is some(last) { last.plate.overhang()?.end != plate.overhang()?.end }
 
   proposals = propose(searcher, plate, wanted_letters)
   best = proposals.first() else return []
@@ -98,6 +120,8 @@ pub fn answer(searcher: Searcher, plate: Plate, wanted_letters: Int) -> List<Cut
 // the best ending, or else the first.
 pub fn choose(searcher: Searcher, plates: [Plate], wanted_letters: Int) -> Plate {
   require not plates.is_empty()
+  claim plates.has(result)
+  claim if plates[0].is_closed() { result == plates[0] }
 
   if plates.size == 1 or plates[0].is_closed() { return plates[0] }
   costs = plates.map(plate => searcher.lines(plate, wanted_letters).first()?.cost)

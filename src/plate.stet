@@ -108,21 +108,40 @@ spec fn hangs(overhang: Overhang?, at: Int, size: Int) -> Bool {
 
 pub fn Plate.is_closed(self) -> Bool { @overhang() is none }
 
+// Whether a word's letters mirror the hanging ones, for as far as both go. A word on the right
+// meets them with its first letter, and one on the left with its last.
+pub spec fn Overhang.is_mirrored_by(self, letters: [u8]) -> Bool {
+  every i in 0..min(letters.size, @letters.size) {
+    @letters[i] == letters[if @end == :left { i } else { letters.size - 1 - i }]
+  }
+}
+
+// Words fit unless they face hanging letters and don't mirror them.
+pub spec fn Plate.fits(self, end: End, words: [Word]) -> Bool {
+  hanging = @overhang() else return true
+  hanging.end == end or hanging.is_mirrored_by(spelled(words))
+}
+
+// Whether this is `before` with just these words added at this end, and its middle where it was
+// among the letters.
+pub spec fn Plate.adds(self, before: Plate, end: End, words: [Word]) -> Bool {
+  match end {
+    :left => @words == words + before.words
+      and @half_letters() == before.half_letters() + 2 * spelled(words).size
+    :right => @words == before.words + words and @half_letters() == before.half_letters()
+  }
+}
+
+// Whether all the letters of `before` are on this plate, unbroken and around the same middle.
+pub spec fn Plate.keeps(self, before: Plate) -> Bool {
+  shift = @half_letters() - before.half_letters()
+  shift % 2 == 0 and appears_at(spelled(@words), spelled(before.words), shift / 2)
+}
+
 // The plate with these words, in reading order, added at one end. Returns none if they clash.
 pub fn Plate.extended(self, end: End, words: [Word]) -> Plate? {
-  // Words are refused only if they face hanging letters and don't mirror them.
-  claim (result is none)
-    == (@overhang() is some(hanging)
-      and hanging.end != end
-      and not agree(hanging.letters, end.outward(spell(words))))
-  claim if result is some(plate) {
-    plate.words == if end == :left { words + @words } else { @words + words }
-  }
-
-  // The middle stays where it was among the letters.
-  claim if result is some(plate) {
-    plate.half_letters() == @half_letters() + if end == :left { 2 * spelled(words).size } else { 0 }
-  }
+  claim (result is not none) == @fits(end, words)
+  claim if result is some(plate) { plate.adds(self, end, words) }
 
   letters = end.outward(spell(words))
   if @overhang() is some(hanging) and hanging.end != end and not agree(hanging.letters, letters) {

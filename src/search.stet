@@ -45,6 +45,10 @@ pub fn Searcher.new(take known: Vocabulary, seed: Int? = none) -> Searcher {
 // A line for each word that fits, cheapest first. An ending costs more for each letter by which it
 // adds fewer than `wanted_letters`.
 pub fn Searcher.lines(self, plate: Plate, wanted_letters: Int) -> List<Line> {
+  claim every line in result {
+    every word in line.words { @known.has(word) }
+  }
+
   hanging = plate.overhang() else return []
   search = Search {
     searcher: self,
@@ -84,6 +88,8 @@ data Path {
 fn Search.word(self, word: Size) -> read Word { @searcher.known.entries[word].word }
 
 fn Search.best_line(self, starts: [Path], first: Move) -> Line {
+  claim every word in result.words { @searcher.known.has(word) }
+
   var beam = copy starts, best: Path? = none
   for depth in 0..reach {
     var reached = Map<(Size, Stage, Stage), Path>()

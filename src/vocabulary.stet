@@ -9,6 +9,10 @@ pub type Vocabulary {
   by_spelling: Map<Text, Size> = Map(),  // In lower case.
 }
 
+pub spec fn Vocabulary.has(self, word: Word) -> Bool {
+  any entry in @entries { entry.word == word }
+}
+
 const listing: [u8] = embed "vocabulary.txt"
 
 pub fn standard() -> Vocabulary {
