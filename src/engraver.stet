@@ -25,7 +25,7 @@ pub fn Proposal.has_ending(self) -> Bool {
 }
 
 // Whether the plate is closed, or would accept one of his words opposite its hanging letters.
-spec fn can_go_on(known: Vocabulary, plate: Plate) -> Bool {
+pub spec fn can_go_on(known: Vocabulary, plate: Plate) -> Bool {
   hanging = plate.overhang() else return true
   any entry in known.entries { hanging.is_mirrored_by(entry.word.letters) }
 }
@@ -106,6 +106,9 @@ pub fn answer(searcher: Searcher, plate: Plate, wanted_letters: Int) -> List<Cut
   claim may_cut_all(searcher.known, plate, result)
   claim every cut in result { plate.overhang() is some(hanging) and cut.end != hanging.end }
 
+  // Together, the cuts add just the words that he announces.
+  claim if result.last() is some(last) { last.plate.adds(plate, last.end, words_of(result)) }
+
   // He doesn't stop while letters still hang at the end that he's answering.
   claim if result.last() is some(last) { last.plate.overhang()?.end != plate.overhang()?.end }
 
@@ -113,7 +116,26 @@ pub fn answer(searcher: Searcher, plate: Plate, wanted_letters: Int) -> List<Cut
   best = proposals.first() else return []
   if not best.has_ending() { return [] }
   end = best.cuts[0].end
-  copy best.cuts[..best.cuts.find_where(cut => cut.end != end) else best.cuts.size]
+  cuts = best.cuts[..best.cuts.find_where(cut => cut.end != end) else best.cuts.size]
+  proof cuts_add_up(searcher.known, plate, cuts, end)
+  copy cuts
+}
+
+// The words of cuts that are all at one end, in reading order.
+pub fn words_of(cuts: [Cut]) -> List<Word> {
+  words = cuts.map(cut => cut.word)
+  if cuts.first()?.end == :left { words.reversed() } else { words }
+}
+
+proof fn cuts_add_up(known: Vocabulary, from: Plate, cuts: [Cut], end: End) {
+  require may_cut_all(known, from, cuts), every cut in cuts { cut.end == end }
+
+  spec words = cuts.map(cut => cut.word)
+  claim if cuts.last() is some(last) {
+    last.plate.adds(from, end, if end == :left { words.reversed() } else { words })
+  }
+
+  if cuts.size > 1 { cuts_add_up(known, from, cuts[..cuts.size - 1], end) }
 }
 
 // Where the player's words could go in several ways, he takes one that closes, or else the one with

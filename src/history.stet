@@ -8,6 +8,11 @@ pub fn History.new() -> History { History { plates: [none] } }
 
 pub fn History.current(self) -> read Plate? { @plates[@plates.size - 1] }
 
+// Whether this is `before` with exactly one more turn.
+pub spec fn History.follows(self, before: History) -> Bool {
+  @plates[..@plates.size - 1] == before.plates
+}
+
 pub fn History.record(edit self, take plate: Plate?) {
   claim @plates == old @plates + [old plate]
 

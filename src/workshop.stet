@@ -1,13 +1,14 @@
 // A sitting with the engraver: takes each line that the player types, and returns the reply.
-import ./command { Order }
+import ./command { Order, Phrase }
 import ./display
-import ./engraver { Cut, Proposal }
+import ./engraver { Proposal }
 import ./explanation
 import ./history { History }
 import ./plate { End, Plate, openings }
 import ./reading { read_words }
 import ./rim
 import ./search { Searcher }
+import ./turns
 import ./vocabulary { Vocabulary }
 import ./word { Word, spell }
 
@@ -34,6 +35,33 @@ pub fn greeting() -> List<Text> {
 }
 
 pub fn Workshop.reply(edit self, line: [u8]) -> List<Text> {
+  spec known = (old @searcher).known
+  spec before = old @history
+
+  // He doesn't change, so to restore the history is to restore the game.
+  claim identical(@searcher, old @searcher)
+
+  // Each line does what it asks for and no more, and one that can't be read changes nothing.
+  claim if command.parse(line) returns typed {
+    match typed {
+      :offer(words, end) => turns.after_offer(known, before, words, end, @history)
+      :pick(number) => turns.after_pick(known, before, (old self).proposals(), number, @history)
+      :order(:finish) => turns.after_finish(before, (old self).proposals(), @history)
+      :order(:new) => turns.after_new(before, @history)
+      :order(:undo) => turns.after_undo(before, @history)
+      :look | :order(:hint | :help | :quit) => @history == before
+    }
+  } else {
+    @history == before
+  }
+
+  // Only an undo or a blank plate takes letters away, or moves the middle.
+  claim if @history.plates.size >= before.plates.size
+      and before.current() is some(was)
+      and @history.current() is some(now) {
+    now.keeps(was)
+  }
+
   typed = command.parse(line) catch mistake { return [mistake.message] }
   match typed {
     :offer(words, end) => @offer(words, end) + command_reminder(words)
@@ -51,7 +79,9 @@ pub fn Workshop.reply(edit self, line: [u8]) -> List<Text> {
   }
 }
 
-fn Workshop.offer(edit self, words: [Word], chosen_end: End?) -> List<Text> {
+fn Workshop.offer(edit self, words: Phrase, chosen_end: End?) -> List<Text> {
+  claim turns.after_offer(@searcher.known, old @history, words, chosen_end, @history)
+
   placings = placings(@history.current(), words, chosen_end)
   if placings.is_empty() {
     return ["That does not mirror the hanging letters, so it is not cut."] + @show()
@@ -64,11 +94,23 @@ fn Workshop.offer(edit self, words: [Word], chosen_end: End?) -> List<Text> {
     plate.overhang()?.end
   }
 
+  prove turns.is_placing(@history.current(), words, chosen_end, plate, end)
   @take_turn(plate, end)
 }
 
 // Each plate that the player's words could make.
 fn placings(current: read Plate?, words: [Word], chosen_end: End?) -> List<Plate> {
+  claim (result.size > 0) == turns.accepts(current, words, chosen_end)
+  claim every placed in result {
+    if current is some(plate) {
+      any end: End {
+        turns.is_for(end, plate, chosen_end) and placed.adds(plate, end, words)
+      }
+    } else {
+      placed.words == words
+    }
+  }
+
   plate = current else return openings(words, max_openings)
   only_end = chosen_end else plate.overhang()?.end.opposite()
   ends: List<End> = if only_end is some(end) { [end] } else { [:right, :left] }
@@ -76,6 +118,8 @@ fn placings(current: read Plate?, words: [Word], chosen_end: End?) -> List<Plate
 }
 
 fn Workshop.pick(edit self, number: Int) -> List<Text> {
+  claim turns.after_pick(@searcher.known, old @history, (old self).proposals(), number, @history)
+
   proposals = @proposals()
   if not (1 <= number <= proposals.size) { return ["He has made no proposal with that number."] }
   cut = proposals[number - 1].cuts[0]
@@ -84,6 +128,10 @@ fn Workshop.pick(edit self, number: Int) -> List<Text> {
 
 // Records the player's words together with his answer, so that one undo takes back both.
 fn Workshop.take_turn(edit self, plate: Plate, players_end: End?) -> List<Text> {
+  claim @history.follows(old @history)
+  claim @history.current() is some(last)
+    and turns.is_answered(@searcher.known, plate, players_end, last)
+
   hanging = plate.overhang() else return @leave(plate, "Your word closes it.")
   if hanging.end != players_end {
     return @leave(plate, "Letters still hang at his end, so he waits for you.")
@@ -94,10 +142,13 @@ fn Workshop.take_turn(edit self, plate: Plate, players_end: End?) -> List<Text> 
     plate,
     "He sees no ending from here, and holds his chisel. Go on by yourself, or /undo.",
   )
-  @leave(last.plate, "He answers on the {last.end.name}: \"{phrase_of(cuts)}\".")
+  phrase = engraver.words_of(cuts).map(word => word.spelling).join(" ")
+  @leave(last.plate, "He answers on the {last.end.name}: \"{phrase}\".")
 }
 
 fn Workshop.finish(edit self) -> List<Text> {
+  claim turns.after_finish(old @history, (old self).proposals(), @history)
+
   if @history.current()?.overhang() is none { return ["No letters are hanging."] }
   proposals = @proposals()
   best = proposals.first_where(proposal => proposal.has_ending())
@@ -190,12 +241,6 @@ fn outlook(proposal: Proposal) -> Text {
   leaves = "leaves {display.hanging_letters(hanging)} on the {hanging.end.name}"
   if not proposal.has_ending() { return "{leaves}, with no ending in sight" }
   "{leaves}, {(proposal.cuts.size - 1).with_noun("word", "words")} from an ending"
-}
-
-// The words of cuts that are all at one end, in reading order.
-fn phrase_of(cuts: [Cut]) -> Text {
-  spellings = cuts.map(cut => cut.word.spelling)
-  (if cuts[0].end == :left { spellings.reversed() } else { spellings }).join(" ")
 }
 
 // Any word may be offered, even "undo", but the player may have meant the command.
