@@ -1,17 +1,21 @@
 // Reads an inscription as sentences, in the way that strains the grammar least, and punctuates it.
 import ./grammar { Pause, Stage, Step, joint }
 import ./vocabulary { Vocabulary }
-import ./word { Word }
+import ./word { Word, letters_in, spelled }
 
 pub data Part { word: Word, step: Step, follows_comma: Bool }
 pub data Sentence { parts: List<Part> }
 pub data Reading { sentences: List<Sentence>, strain: Int }
+
+pub spec fn Sentence.letters(self) -> [u8] { @parts.flat_map(part => part.word.letters) }
+pub spec fn Reading.letters(self) -> [u8] { @sentences.flat_map(sentence => sentence.letters()) }
 
 // The cheapest reading that ends with this step, and its place in the previous word's trails.
 data Trail { step: Step, cost: Int, previous: Size }
 
 pub fn read_words(known: Vocabulary, words: [Word]) -> Reading {
   require not words.is_empty()
+  claim result.letters() == spelled(words)
 
   var trails = List<List<Trail>>()
   for word in words {
@@ -43,8 +47,13 @@ fn cheapest_trail(before: read List<Trail>?, step: Step) -> Trail {
 }
 
 fn split_sentences(words: [Word], steps: [Step]) -> List<Sentence> {
+  proved require steps.size == words.size
+  claim result.flat_map(sentence => sentence.letters()) == spelled(words)
+
   var sentences = List<Sentence>()
   for at, step in steps {
+    invariant sentences.flat_map(sentence => sentence.letters()) == spelled(words[..at])
+
     pause: Pause = if at == 0 { :full_stop } else { joint(steps[at - 1].to, step.from).pause }
     if pause == :full_stop { sentences.push(Sentence { parts: [] }) }
     follows_comma = pause == :comma or (pause == :no_pause and step.job == :aside)
@@ -54,7 +63,11 @@ fn split_sentences(words: [Word], steps: [Step]) -> List<Sentence> {
   sentences
 }
 
-pub fn Reading.text(self) -> Text { @sentences.map(sentence => sentence.text()).join(" ") }
+pub fn Reading.text(self) -> Text {
+  claim letters_in(result) == @letters()
+
+  @sentences.map(sentence => sentence.text()).join(" ")
+}
 
 pub type Mood = statement | command | question | invocation
 
@@ -70,8 +83,12 @@ pub fn Sentence.mood(self) -> Mood {
 }
 
 pub fn Sentence.text(self) -> Text {
+  claim letters_in(result) == @letters()
+
   var text = ""
   for at, part in @parts {
+    invariant letters_in(text) == @parts[..at].flat_map(each => each.word.letters)
+
     if at > 0 {
       text.add(if part.follows_comma { ", " } else { " " })
     }
@@ -88,10 +105,16 @@ pub fn Sentence.text(self) -> Text {
 
 // The word as it's written inside a sentence.
 pub fn Part.text(self) -> Text {
+  claim letters_in(result) == @word.letters
+
   lower = @word.spelling.lower_ascii()
   if @step.sense.class == :name { return capitalized(lower) }
   if lower is "i" | "o" or lower.starts_with("i'") { capitalized(lower) } else { lower }
 }
 
 // For text that begins with an ASCII character.
-pub fn capitalized(text: Str) -> Text { text[..1].upper_ascii() + text[1..] }
+pub fn capitalized(text: Str) -> Text {
+  claim letters_in(result) == letters_in(text)
+
+  text[..1].upper_ascii() + text[1..]
+}

@@ -1,11 +1,21 @@
 // Words, and the letters in them that a palindrome counts.
 
 pub type Word { pub readonly spelling: Text, pub readonly letters: List<u8> }
-  claim @letters == letters_of(@spelling)
+  claim @letters == letters_in(@spelling)
   claim @letters.size > 0
 
 // The letters of a text in lower case, without its spaces and punctuation.
+pub spec fn letters_in(text: [u8]) -> [u8] {
+  text.flat_map(byte => match byte {
+    'a'..='z' => [byte]
+    'A'..='Z' => [byte + 32]
+    else => []
+  })
+}
+
 pub fn letters_of(text: Str) -> List<u8> {
+  claim result == letters_in(text)
+
   text.bytes.filter(byte => byte.is_letter()).map(byte => byte.lower_ascii())
 }
 
