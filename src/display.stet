@@ -1,32 +1,137 @@
 // Puts a plate into words for the player.
 import ./plate { Overhang, Plate }
-import ./word
+import ./word { is_prose, letters_in, spelled }
+
+// The letters of a line in lower case, with just these of its marks among them.
+spec fn letters_and(marks: [u8], line: [u8]) -> [u8] {
+  line.flat_map(byte => match byte {
+    'a'..='z' => [byte]
+    'A'..='Z' => [byte + 32]
+    else => if marks.has(byte) { [byte] } else { [] }
+  })
+}
+
+// Whether a line has just the plate's letters, with one pair of brackets around those that hang.
+pub spec fn brackets_overhang(line: [u8], plate: Plate) -> Bool {
+  hanging = plate.overhang() else return false
+  letters = spelled(plate.words)
+  size = hanging.letters.size
+  letters_and("[]", line) == match hanging.end {
+    :left => ['['] + letters[..size] + [']'] + letters[size..]
+    :right => letters[..letters.size - size] + ['['] + letters[letters.size - size..] + [']']
+  }
+}
+
+// Whether a line has just the plate's letters, with one mark at its middle.
+pub spec fn marks_middle(line: [u8], plate: Plate) -> Bool {
+  letters_and("(|)", line) == around_middle(spelled(plate.words), plate.half_letters())
+}
+
+spec fn around_middle(letters: [u8], half_letters: Int) -> [u8] {
+  at = half_letters / 2
+  if half_letters % 2 == 0 {
+    letters[..at] + ['|'] + letters[at..]
+  } else {
+    letters[..at] + ['(', letters[at], ')'] + letters[at + 1..]
+  }
+}
 
 // The inscription's text, with (parentheses) or a bar at its middle, and [brackets] around the
-// hanging letters. `text` has to have the plate's letters.
+// hanging letters.
 pub fn marked(text: Str, plate: Plate) -> Text {
-  hanging = plate.overhang() else return text
-  size = word.letters_of(text).size
-  first_hanging = if hanging.end == :left { 0 } else { size - hanging.letters.size }
-  last_hanging = first_hanging + hanging.letters.size - 1
-  middle = plate.half_letters()
-
-  var out = "", at = 0
-  for c in text.chars {
-    if c is not 'a'..='z' | 'A'..='Z' {
-      out.push_char(c)
-      continue
-    }
-
-    if middle == 2 * at { out.add("|") }
-    if at == first_hanging { out.add("[") }
-    out.add(if middle == 2 * at + 1 { "({c})" } else { "{c}" })
-    if at == last_hanging { out.add("]") }
-    at += 1
+  proved require is_prose(text) and letters_in(text) == spelled(plate.words)
+  claim letters_in(result) == spelled(plate.words)
+  claim if plate.overhang() is not none {
+    brackets_overhang(result, plate) and marks_middle(result, plate)
   }
 
-  if middle == 2 * size { out.add("|") }
-  if hanging.end == :left { "{out} ..." } else { "... {out}" }
+  hanging = plate.overhang() else return text
+  size = word.letters_of(text).size
+  first = if hanging.end == :left { 0 } else { size - hanging.letters.size }
+  line = with_brackets(with_middle(text, plate.half_letters()), first, first + hanging.letters.size)
+  if hanging.end == :left { "{line} ..." } else { "... {line}" }
+}
+
+fn with_middle(text: Str, half_letters: Int) -> Text {
+  spec letters = letters_in(text)
+  proved require is_prose(text) and 0 <= half_letters <= 2 * letters.size
+  claim letters_in(result) == letters and lacks("[]", result)
+  claim letters_and("(|)", result) == around_middle(letters, half_letters)
+
+  at = letter_offset(text, half_letters / 2)
+  proof without_marks("(|)", text.bytes[..at])
+  proof without_marks("(|)", text.bytes[at..])
+  if half_letters % 2 == 0 { return "{text[..at]}|{text[at..]}" }
+  proof without_marks("(|)", text.bytes[at + 1..])
+  "{text[..at]}({text[at..at + 1]}){text[at + 1..]}"
+}
+
+// Puts brackets around the letters at positions `from..to`.
+fn with_brackets(text: Str, from: Int, to: Int) -> Text {
+  spec letters = letters_in(text)
+  proved require lacks("[]", text) and 0 <= from < to <= letters.size
+  claim letters_in(result) == letters and letters_and("(|)", result) == letters_and("(|)", text)
+  claim letters_and("[]", result)
+    == letters[..from] + ['['] + letters[from..to] + [']'] + letters[to..]
+
+  start = letter_offset(text, from)
+  stop = letter_offset(text, to - 1) + 1
+  prove start < stop
+  prove text.bytes[..stop] == text.bytes[..stop - 1] + [text[stop - 1]]
+  prove letters_in(text.bytes[..stop]).size == to
+  prove text.bytes == text.bytes[..stop] + text.bytes[stop..]
+  prove letters_in(text.bytes[..stop]) == letters[..to]
+  prove letters_in(text.bytes[stop..]) == letters[to..]
+  prove text.bytes[..stop] == text.bytes[..start] + text.bytes[start..stop]
+  prove letters_in(text.bytes[start..stop]) == letters[from..to]
+  prove text.bytes == text.bytes[..start] + text.bytes[start..stop] + text.bytes[stop..]
+  proof bracketing(text.bytes[..start], text.bytes[start..stop], text.bytes[stop..])
+  "{text[..start]}[{text[start..stop]}]{text[stop..]}"
+}
+
+// Where in a text the letter at this position is, or its size if it has only that many letters.
+fn letter_offset(text: Str, position: Int) -> Size {
+  spec letters = letters_in(text)
+  proved require 0 <= position <= letters.size
+  claim result <= text.size and letters_in(text.bytes[..result]) == letters[..position]
+  claim letters_in(text.bytes[result..]) == letters[position..]
+  claim if position < letters.size { result < text.size and text[result].is_letter() }
+
+  var passed = 0
+  for at, byte in text.bytes {
+    invariant passed == letters_in(text.bytes[..at]).size and passed <= position
+
+    if not byte.is_letter() { continue }
+    if passed == position { return at }
+    passed += 1
+  }
+
+  text.size
+}
+
+spec fn lacks(marks: [u8], line: [u8]) -> Bool {
+  every byte in line { not marks.has(byte) }
+}
+
+proof fn bracketing(before: [u8], inside: [u8], after: [u8]) {
+  spec text = before + inside + after
+  spec line = before + ['['] + inside + [']'] + after
+
+  require lacks("[]", before), lacks("[]", inside), lacks("[]", after)
+
+  claim letters_in(line) == letters_in(text)
+  claim letters_and("(|)", line) == letters_and("(|)", text)
+  claim letters_and("[]", line)
+    == letters_in(before) + ['['] + letters_in(inside) + [']'] + letters_in(after)
+
+  without_marks("[]", before)
+  without_marks("[]", inside)
+  without_marks("[]", after)
+}
+
+proof fn without_marks(marks: [u8], line: [u8]) {
+  require lacks(marks, line)
+  claim letters_and(marks, line) == letters_in(line)
 }
 
 // The hanging letters, in reading order.

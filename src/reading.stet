@@ -1,7 +1,7 @@
 // Reads an inscription as sentences, in the way that strains the grammar least, and punctuates it.
 import ./grammar { Pause, Stage, Step, joint }
 import ./vocabulary { Vocabulary }
-import ./word { Word, letters_in, spelled }
+import ./word { Word, is_prose, letters_in, spelled }
 
 pub data Part { word: Word, step: Step, follows_comma: Bool }
 pub data Sentence { parts: List<Part> }
@@ -64,7 +64,7 @@ fn split_sentences(words: [Word], steps: [Step]) -> List<Sentence> {
 }
 
 pub fn Reading.text(self) -> Text {
-  claim letters_in(result) == @letters()
+  claim letters_in(result) == @letters() and is_prose(result)
 
   @sentences.map(sentence => sentence.text()).join(" ")
 }
@@ -83,11 +83,12 @@ pub fn Sentence.mood(self) -> Mood {
 }
 
 pub fn Sentence.text(self) -> Text {
-  claim letters_in(result) == @letters()
+  claim letters_in(result) == @letters() and is_prose(result)
 
   var text = ""
   for at, part in @parts {
     invariant letters_in(text) == @parts[..at].flat_map(each => each.word.letters)
+    invariant is_prose(text)
 
     if at > 0 {
       text.add(if part.follows_comma { ", " } else { " " })
@@ -105,7 +106,7 @@ pub fn Sentence.text(self) -> Text {
 
 // The word as it's written inside a sentence.
 pub fn Part.text(self) -> Text {
-  claim letters_in(result) == @word.letters
+  claim letters_in(result) == @word.letters and is_prose(result)
 
   lower = @word.spelling.lower_ascii()
   if @step.sense.class == :name { return capitalized(lower) }

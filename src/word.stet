@@ -3,6 +3,14 @@
 pub type Word { pub readonly spelling: Text, pub readonly letters: List<u8> }
   claim @letters == letters_in(@spelling)
   claim @letters.size > 0
+  claim is_prose(@spelling)
+
+// Whether a text has only letters, spaces and the punctuation of a sentence.
+pub spec fn is_prose(text: [u8]) -> Bool {
+  every byte in text {
+    byte is 'a'..='z' | 'A'..='Z' | '\'' | ' ' | ',' | '.' | '?' | '!'
+  }
+}
 
 // The letters of a text in lower case, without its spaces and punctuation.
 pub spec fn letters_in(text: [u8]) -> [u8] {

@@ -10,7 +10,7 @@ import ./rim
 import ./search { Searcher }
 import ./turns
 import ./vocabulary { Vocabulary }
-import ./word { Word, spell }
+import ./word { Word, is_prose, letters_in, spell, spelled }
 
 // He would rather not close an inscription until it has grown by this many letters.
 const worthy_letters = 26
@@ -194,7 +194,11 @@ fn Workshop.wanted_letters(self, plate: Plate) -> Int {
   settled_letters + worthy_letters - spell(plate.words).size
 }
 
-fn Workshop.text(self, plate: Plate) -> Text { read_words(@searcher.known, plate.words).text() }
+fn Workshop.text(self, plate: Plate) -> Text {
+  claim letters_in(result) == spelled(plate.words) and is_prose(result)
+
+  read_words(@searcher.known, plate.words).text()
+}
 
 fn Workshop.show(self) -> List<Text> {
   plate = @history.current() else return ["The plate is blank. Offer any word."]
@@ -203,7 +207,7 @@ fn Workshop.show(self) -> List<Text> {
 
   var lines: List<Text> = [
     "",
-    "    {display.marked(text.trim_chars(final_marks), plate)}",
+    "    {display.marked(without_final_mark(text), plate)}",
     "",
     "Hanging on the {hanging.end.name}: {display.hanging_letters(hanging)}. "
       + "The {hanging.end.opposite().name} end wants {display.wanted_letters(hanging)}",
@@ -221,7 +225,11 @@ fn closed_view(plate: Plate, text: Str) -> List<Text> {
   lines + ["    {text}", "", "The inscription is closed."]
 }
 
-const final_marks = ascii_set(".?!")
+fn without_final_mark(text: Str) -> Str {
+  claim letters_in(result) == letters_in(text) and if is_prose(text) { is_prose(result) }
+
+  if text.bytes.last() is some('.' | '?' | '!') { text[..text.size - 1] } else { text }
+}
 
 fn Workshop.hint(self) -> List<Text> {
   endings = @proposals().filter(proposal => proposal.has_ending())
