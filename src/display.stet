@@ -1,6 +1,6 @@
 // Puts a plate into words for the player.
 import ./plate { Overhang, Plate }
-import ./word { is_prose, letters_in, spelled }
+import ./word { is_lower, is_prose, letters_in, spelled }
 
 // The letters of a line in lower case, with just these of its marks among them.
 spec fn letters_and(marks: [u8], line: [u8]) -> [u8] {
@@ -12,7 +12,7 @@ spec fn letters_and(marks: [u8], line: [u8]) -> [u8] {
 }
 
 // Whether a line has just the plate's letters, with one pair of brackets around those that hang.
-pub spec fn brackets_overhang(line: [u8], plate: Plate) -> Bool {
+spec fn brackets_overhang(line: [u8], plate: Plate) -> Bool {
   hanging = plate.overhang() else return false
   letters = spelled(plate.words)
   size = hanging.letters.size
@@ -23,7 +23,7 @@ pub spec fn brackets_overhang(line: [u8], plate: Plate) -> Bool {
 }
 
 // Whether a line has just the plate's letters, with one mark at its middle.
-pub spec fn marks_middle(line: [u8], plate: Plate) -> Bool {
+spec fn marks_middle(line: [u8], plate: Plate) -> Bool {
   letters_and("(|)", line) == around_middle(spelled(plate.words), plate.half_letters())
 }
 
@@ -36,9 +36,43 @@ spec fn around_middle(letters: [u8], half_letters: Int) -> [u8] {
   }
 }
 
+// Whether a line has just the plate's letters. If some hang, it marks them and the middle, and if
+// none do, it reads the same backward.
+pub spec fn is_inscription(line: Text, plate: Plate) -> Bool {
+  opaque
+  letters_in(line) == spelled(plate.words)
+    and if plate.overhang() is none {
+      letters_in(line).reversed() == letters_in(line)
+    } else {
+      brackets_overhang(line, plate) and marks_middle(line, plate)
+    }
+}
+
+// The line that shows a plate, given its text.
+pub fn inscription(text: Str, plate: Plate) -> Text {
+  proved require is_prose(text) and letters_in(text) == spelled(plate.words)
+  claim is_inscription(result, plate)
+
+  shown: Text = if plate.is_closed() { text } else { marked(without_final_mark(text), plate) }
+  proof indenting(shown)
+  "    {shown}"
+}
+
+proof fn indenting(line: [u8]) {
+  claim letters_in("    ".bytes + line) == letters_in(line)
+  claim letters_and("[]", "    ".bytes + line) == letters_and("[]", line)
+  claim letters_and("(|)", "    ".bytes + line) == letters_and("(|)", line)
+}
+
+fn without_final_mark(text: Str) -> Str {
+  claim letters_in(result) == letters_in(text) and if is_prose(text) { is_prose(result) }
+
+  if text.bytes.last() is some('.' | '?' | '!') { text[..text.size - 1] } else { text }
+}
+
 // The inscription's text, with (parentheses) or a bar at its middle, and [brackets] around the
 // hanging letters.
-pub fn marked(text: Str, plate: Plate) -> Text {
+fn marked(text: Str, plate: Plate) -> Text {
   proved require is_prose(text) and letters_in(text) == spelled(plate.words)
   claim letters_in(result) == spelled(plate.words)
   claim if plate.overhang() is not none {
@@ -135,12 +169,27 @@ proof fn without_marks(marks: [u8], line: [u8]) {
 }
 
 // The hanging letters, in reading order.
-pub fn hanging_letters(hanging: Overhang) -> Text { capitals(hanging.end.outward(hanging.letters)) }
+pub fn hanging_letters(hanging: Overhang) -> Text {
+  proved require is_lower(hanging.letters)
+  claim letters_in(result)
+    == if hanging.end == :left { hanging.letters.reversed() } else { hanging.letters }
+
+  capitals(hanging.end.outward(hanging.letters))
+}
 
 // The letters that would absorb an overhang, in reading order, with a dash on their outer side.
 pub fn wanted_letters(hanging: Overhang) -> Text {
+  proved require is_lower(hanging.letters)
+  claim letters_in(result).size == hanging.letters.size
+    and hanging.is_mirrored_by(letters_in(result))
+
   letters = capitals(hanging.end.opposite().outward(hanging.letters))
   if hanging.end == :left { "{letters}-" } else { "-{letters}" }
 }
 
-fn capitals(letters: [u8]) -> Text { letters.utf8_lossy().upper_ascii() }
+fn capitals(letters: [u8]) -> Text {
+  proved require is_lower(letters)
+  claim letters_in(result) == letters
+
+  letters.utf8_lossy().upper_ascii()
+}

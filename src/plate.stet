@@ -2,7 +2,7 @@
 //
 // Letters on either side of the middle are kept in outward order, which on the left is backward.
 // Two letters then mirror each other if they're at the same position.
-import ./word { Word, spell, spelled }
+import ./word { Word, is_lower, spell, spelled }
 
 pub type End = left | right
 
@@ -73,6 +73,8 @@ pub fn Plate.overhang(self) -> Overhang? {
 
   // The inscription is closed only if it reads the same backward.
   claim if result is none { letters.reversed() == letters }
+
+  claim if result is some(hanging) { is_lower(hanging.letters) }
 
   // The hanging letters are the last ones at their end...
   claim if result is some(hanging) {

@@ -12,8 +12,14 @@ pub spec fn is_prose(text: [u8]) -> Bool {
   }
 }
 
+pub spec fn is_lower(letters: [u8]) -> Bool {
+  every letter in letters { letter is 'a'..='z' }
+}
+
 // The letters of a text in lower case, without its spaces and punctuation.
 pub spec fn letters_in(text: [u8]) -> [u8] {
+  claim is_lower(result)
+
   text.flat_map(byte => match byte {
     'a'..='z' => [byte]
     'A'..='Z' => [byte + 32]
@@ -38,7 +44,11 @@ pub fn Word.of(spelling: Str) -> Word? {
 }
 
 // The letters of these words, in reading order.
-pub spec fn spelled(words: [Word]) -> [u8] { words.flat_map(word => word.letters) }
+pub spec fn spelled(words: [Word]) -> [u8] {
+  claim is_lower(result)
+
+  words.flat_map(word => word.letters)
+}
 
 pub fn spell(words: [Word]) -> List<u8> {
   claim result == spelled(words)

@@ -62,6 +62,9 @@ pub fn Workshop.reply(edit self, line: [u8]) -> List<Text> {
     now.keeps(was)
   }
 
+  // After each turn and each undo, the player sees the plate that's now on the bench.
+  claim if @history != before { shows(result, @history) }
+
   typed = command.parse(line) catch mistake { return [mistake.message] }
   match typed {
     :offer(words, end) => @offer(words, end) + command_reminder(words)
@@ -81,6 +84,7 @@ pub fn Workshop.reply(edit self, line: [u8]) -> List<Text> {
 
 fn Workshop.offer(edit self, words: Phrase, chosen_end: End?) -> List<Text> {
   claim turns.after_offer(@searcher.known, old @history, words, chosen_end, @history)
+  claim shows(result, @history)
 
   placings = placings(@history.current(), words, chosen_end)
   if placings.is_empty() {
@@ -119,6 +123,7 @@ fn placings(current: read Plate?, words: [Word], chosen_end: End?) -> List<Plate
 
 fn Workshop.pick(edit self, number: Int) -> List<Text> {
   claim turns.after_pick(@searcher.known, old @history, (old self).proposals(), number, @history)
+  claim if @history != old @history { shows(result, @history) }
 
   proposals = @proposals()
   if not (1 <= number <= proposals.size) { return ["He has made no proposal with that number."] }
@@ -131,6 +136,7 @@ fn Workshop.take_turn(edit self, plate: Plate, players_end: End?) -> List<Text> 
   claim @history.follows(old @history)
   claim @history.current() is some(last)
     and turns.is_answered(@searcher.known, plate, players_end, last)
+  claim shows(result, @history)
 
   hanging = plate.overhang() else return @leave(plate, "Your word closes it.")
   if hanging.end != players_end {
@@ -148,6 +154,7 @@ fn Workshop.take_turn(edit self, plate: Plate, players_end: End?) -> List<Text> 
 
 fn Workshop.finish(edit self) -> List<Text> {
   claim turns.after_finish(old @history, (old self).proposals(), @history)
+  claim if @history != old @history { shows(result, @history) }
 
   if @history.current()?.overhang() is none { return ["No letters are hanging."] }
   proposals = @proposals()
@@ -158,6 +165,9 @@ fn Workshop.finish(edit self) -> List<Text> {
 
 // Ends a turn with this plate on the bench, and explains it if it's closed.
 fn Workshop.leave(edit self, plate: Plate, remark: Str) -> List<Text> {
+  claim @history.follows(old @history) and @history.current() == plate
+  claim shows(result, @history)
+
   @history.record(plate)
   var lines: List<Text> = [remark] + @show()
   if plate.is_closed() {
@@ -200,14 +210,22 @@ fn Workshop.text(self, plate: Plate) -> Text {
   read_words(@searcher.known, plate.words).text()
 }
 
+// Whether the plate that's on the bench, if there is one, is among these lines.
+spec fn shows(lines: [Text], history: History) -> Bool {
+  plate = history.current() else return true
+  any line in lines { display.is_inscription(line, plate) }
+}
+
 fn Workshop.show(self) -> List<Text> {
+  claim shows(result, @history)
+
   plate = @history.current() else return ["The plate is blank. Offer any word."]
-  text = @text(plate)
-  hanging = plate.overhang() else return closed_view(plate, text)
+  inscription = display.inscription(@text(plate), plate)
+  hanging = plate.overhang() else return closed_view(plate, inscription)
 
   var lines: List<Text> = [
     "",
-    "    {display.marked(without_final_mark(text), plate)}",
+    inscription,
     "",
     "Hanging on the {hanging.end.name}: {display.hanging_letters(hanging)}. "
       + "The {hanging.end.opposite().name} end wants {display.wanted_letters(hanging)}",
@@ -218,17 +236,13 @@ fn Workshop.show(self) -> List<Text> {
   lines + numbered(proposals, outlook)
 }
 
-fn closed_view(plate: Plate, text: Str) -> List<Text> {
+fn closed_view(plate: Plate, inscription: Text) -> List<Text> {
+  claim result.has(inscription)
+
   var lines: List<Text> = [""]
   for row in rim.draw(spell(plate.words)) { lines.push("      {row}".trim_end()) }
   if lines.last() != "" { lines.push("") }
-  lines + ["    {text}", "", "The inscription is closed."]
-}
-
-fn without_final_mark(text: Str) -> Str {
-  claim letters_in(result) == letters_in(text) and if is_prose(text) { is_prose(result) }
-
-  if text.bytes.last() is some('.' | '?' | '!') { text[..text.size - 1] } else { text }
+  lines + [inscription, "", "The inscription is closed."]
 }
 
 fn Workshop.hint(self) -> List<Text> {
