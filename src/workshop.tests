@@ -1,5 +1,3 @@
-import ./helpers { Tiny, tiny_text }
-
 fn Workshop.say(edit self, line: Str) -> Text { @reply(line).join("\n") }
 
 test "the hanging letters follow each word and each undo" {
@@ -70,62 +68,3 @@ test "a closed inscription can be opened again at either end" {
 
 expect panama_bench().reply("quit").last()
   == "(That was taken as a word. For the command, type /quit.)"
-
-type Play = word(Tiny) | left(Tiny) | right(Tiny) | first | second | finish | undo | new
-
-fn Play.line(self) -> Text {
-  match self {
-    :word(tiny) => tiny_text(tiny)
-    :left(tiny) => "/left {tiny_text(tiny)}"
-    :right(tiny) => "/right {tiny_text(tiny)}"
-    :first => "1"
-    :second => "2"
-    :finish => "/finish"
-    :undo => "/undo"
-    :new => "/new"
-  }
-}
-
-fn only_letters(text: Str) -> List<u8> {
-  text.lower_ascii().bytes.filter(byte => byte is 'a'..='z')
-}
-
-// Works out what should hang from the printed inscription alone, by pairing off letters outward.
-fn check_screen(screen: [Text]) {
-  inscription = screen.last_where(line => line.starts_with("    ")) else return
-  (before, some(after)) = inscription.lower_ascii()
-      .replace("(a)", "|")
-      .replace("(b)", "|")
-      .cut('|') else {
-    expect only_letters(inscription) == only_letters(inscription).reversed()
-    expect screen.has("The inscription is closed.")
-    return
-  }
-
-  var left = only_letters(before), right = only_letters(after)
-  while not left.is_empty() and not right.is_empty() { expect left.pop() == right.remove(0) }
-  unmatched = left + right
-  expect not unmatched.is_empty()
-  expect only_letters((inscription.cut('[').1 else "").cut(']').0) == unmatched
-  end = if left.is_empty() { "right" } else { "left" }
-  said = "Hanging on the {end}: {unmatched.utf8_lossy().upper_ascii()}."
-  expect screen.any(line => line.starts_with(said))
-}
-
-test "every screen of a game is true, and an undo brings back the one before" (
-  listed: [Tiny; 4],
-  plays: [Play; 12],
-) {
-  var bench = Workshop(Vocabulary.parse("name: " + listed.map(tiny_text).join(" ")))
-  var screens: List<List<Text>> = [bench.reply("")]
-  for play in plays {
-    check_screen(bench.reply(play.line()))
-    screen = bench.reply("")
-    if play == :undo {
-      if screens.size > 1 { _ = screens.pop() }
-      expect screen == screens.last()
-    } else if screen != screens.last() {
-      screens.push(screen)
-    }
-  }
-}

@@ -1,0 +1,320 @@
+// Plays generated games through the workshop, and checks each reply against a plain model.
+import ./board { Board, Side, backward, only_letters }
+import ./vocabulary { Vocabulary }
+import ./workshop { Workshop }
+
+// A game has three letters, one of them rare, so that its words often fit each other.
+type Alphabet = Int where 0 <= it < 26
+type Letter = Int where 0 <= it < 7
+type Size1To4 = Int where 1 <= it <= 4
+type Shape = plain | capital | shouted | apostrophe
+data Draft { letters: [Letter; 4], size: Size1To4, shape: Shape }
+
+fn Draft.spelling(self, alphabet: Alphabet) -> Text {
+  word = @letters[..@size]
+    .map(letter => u8('a' + (alphabet + if letter == 6 { 2 } else { letter % 2 }) % 26))
+    .utf8_lossy()
+  match @shape {
+    :capital => word[..1].upper_ascii() + word[1..]
+    :shouted => word.upper_ascii()
+    :apostrophe if word.size > 1 => "{word[..1]}'{word[1..]}"
+    else => word
+  }
+}
+
+type Number = Int where -1 <= it <= 6
+
+// An echo is some of the letters that are wanted, so it always fits.
+type Play =
+  | word(Draft, Side?)
+  | phrase(Draft, Draft, Side?)
+  | echo(Size1To4)
+  | number(Number)
+  | first
+  | look
+  | hint
+  | help
+  | mistake(Size1To4)
+  | finish
+  | undo
+  | new
+
+// What the player has seen. A blank plate has no board, and `view` is the reply to an empty line.
+data Turn { board: Board?, view: List<Text> }
+
+type Game { bench: Workshop, known: List<Text>, turns: List<Turn> }
+
+// The words are of several classes, so that inscriptions get every kind of punctuation.
+fn Game.new(words: [Text], seed: Int) -> Game {
+  classes = ["name", "plural", "plain_transitive", "copula", "article"]
+  listing = List.filled_by(words.size, at => "{classes[at % classes.size]}: {words[at]}")
+  var bench = Workshop(Vocabulary.parse(listing.join("\n")), seed)
+  blank = Turn { board: none, view: bench.reply("") }
+  Game { bench, known: words.map(word => word.lower_ascii()), turns: [blank] }
+}
+
+fn Game.now(self) -> Turn { @turns[@turns.size - 1] }
+
+fn Game.play(edit self, play: Play, alphabet: Alphabet) {
+  match play {
+    :word(draft, side) => @offer([draft.spelling(alphabet)], side)
+    :phrase(one, two, side) => @offer([one.spelling(alphabet), two.spelling(alphabet)], side)
+    :echo(size) => if @now().board is some(board) and board.long_side() is some(side) {
+      wanted = backward(board.unmatched())
+      @offer([if side == :left { wanted.first_bytes(size) } else { wanted.last_bytes(size) }], none)
+    }
+    :number(number) => @pick(number)
+    :first => @pick(1)
+    :look => expect @bench.reply(" ") == @now().view
+    :hint => @hint()
+    :help => expect @bench.reply("/help").size > 1
+    :mistake(kind) => expect @bench.reply(["r2d2", "/left é", "?!", "/undo 2"][kind - 1]).size == 1
+    :finish => @finish()
+    :undo => @undo()
+    :new => {
+      expect @bench.reply("/new") == @turns[0].view
+      if @now().board is not none { @turns.push(@turns[0]) }
+    }
+  }
+
+  // Only the turns that the model has recorded have changed anything.
+  expect @bench.reply("") == @now().view
+}
+
+fn Game.offer(edit self, spellings: [Text], asked: Side?) {
+  command = asked.map(side => "/{side.name} ") else ""
+  reply = @bench.reply(command + spellings.join(", "))
+  words = spellings.map(word => word.lower_ascii())
+  before = @now().board else {
+    placed = without_answer(reply)
+    expect placed.words == words and placed.mirrors()
+    letters = only_letters(words.join(""))
+    expect (placed.long_side() is none) == (backward(letters) == letters)
+    return @take_turn(reply, placed, placed.long_side() else :left)
+  }
+
+  sides = Side.all.filter(side => {
+    (if asked is none { side != before.long_side() } else { side == asked })
+      and before.with_words(side, words).mirrors()
+  })
+
+  if sides.is_empty() {
+    expect reply == ["That does not mirror the hanging letters, so it is not cut."] + @now().view
+    return
+  }
+
+  placed = without_answer(reply)
+  side = sides.first_where(side => before.with_words(side, words) == placed)
+    else panic("the words aren't where they belong")
+  @take_turn(reply, placed, side)
+}
+
+fn Game.pick(edit self, number: Int) {
+  reply = @bench.reply("{number}")
+  line = @now().view.first_where(line => line.starts_with("  {number}. ")) else {
+    expect reply == ["He has made no proposal with that number."]
+    return
+  }
+
+  before = @now().board else panic("a blank plate has a proposal")
+  side = before.long_side() else panic("a closed plate has a proposal")
+  placed = before.then(listed_word(line))
+  expect without_answer(reply) == placed
+  @take_turn(reply, placed, side.other())
+}
+
+// Checks his answer to the player's words, which made `placed`.
+fn Game.take_turn(edit self, reply: [Text], placed: Board, players_side: Side) {
+  var board = placed
+  if placed.long_side() is none {
+    expect reply[0] == "Your word closes it."
+  } else if placed.long_side() != players_side {
+    expect reply[0] == "Letters still hang at his end, so he waits for you."
+  } else if not placed.closes_within(@known, 8) {
+    expect reply[0].starts_with("He sees no ending from here")
+  } else {
+    (side, words) = announced(reply[0]) else panic("he doesn't answer")
+    expect side != players_side
+    for word in if side == :left { words.reversed() } else { words } {
+      expect board.long_side() == players_side and @known.has(word)
+      board = board.then(word)
+      expect board.is_safe(@known)
+    }
+
+    expect board.long_side() != players_side
+  }
+
+  @record(reply, board)
+}
+
+// Each proposal that has an ending is listed with it, under the same number.
+fn Game.hint(edit self) {
+  reply = @bench.reply("/hint")
+  promised = numbered(@now().view).filter(line => not line.ends_with("no ending in sight"))
+  if promised.is_empty() {
+    expect reply == ["He has no ending in mind."]
+    return
+  }
+
+  board = @now().board else panic("a blank plate has a proposal")
+  expect reply[0] == "He has these endings in mind:" and reply.size == promised.size + 1
+  for at, line in reply[1..] {
+    expect line.starts_with("  {at + 1}. ") and listed_word(line) == listed_word(promised[at])
+    ending = Board.printed(description(line))
+    with_word = board.then(listed_word(line))
+    check_ending(ending, with_word, @known)
+    expect ending.words.size == with_word.words.size + words_to_go(promised[at])
+  }
+}
+
+fn Game.finish(edit self) {
+  hint = @bench.reply("/hint")
+  reply = @bench.reply("/finish")
+  before = @now().board
+  if before?.long_side() is none {
+    expect reply == ["No letters are hanging."]
+  } else if before is some(board) and board.closes_within(@known, 8) {
+    ending = printed_board(reply)
+    check_ending(ending, board, @known)
+    expect inscription(reply).trim() == description(hint[1])
+    @record(reply, ending)
+  } else {
+    expect reply == ["He sees no ending from here. Go on by yourself, or /undo."]
+  }
+}
+
+fn Game.undo(edit self) {
+  reply = @bench.reply("/undo")
+  if @turns.size == 1 {
+    expect reply == ["There is nothing to take back."]
+  } else {
+    _ = @turns.pop()
+    expect reply == ["He burnishes the last turn away."] + @now().view
+  }
+}
+
+fn Game.record(edit self, reply: [Text], board: Board) {
+  view = @bench.reply("")
+  expect reply[1..].first_items(view.size) == view
+  check_view(view, board)
+  check_proposals(view, board, @known)
+  @turns.push(Turn { board, view })
+}
+
+fn check_view(view: [Text], board: Board) {
+  expect printed_board(view) == board and board.mirrors()
+  line = inscription(view)
+  side = board.long_side() else {
+    expect backward(only_letters(line)) == only_letters(line)
+    expect view.last() == "The inscription is closed."
+    return
+  }
+
+  hanging = board.unmatched()
+  (before, some(rest)) = line.cut('[') else panic("nothing is in brackets")
+  (inside, some(after)) = rest.cut(']') else panic("the brackets aren't closed")
+  expect only_letters(inside).upper_ascii() == hanging
+  expect only_letters(if side == :left { before } else { after }) == ""
+  wanted = if side == :left { "{backward(hanging)}-" } else { "-{backward(hanging)}" }
+  expect view.has(
+    "Hanging on the {side.name}: {hanging}. The {side.other().name} end wants {wanted}"
+  )
+}
+
+// He proposes the words that have an ending, or else the safe ones, and says what each leaves.
+fn check_proposals(view: [Text], board: Board, known: [Text]) {
+  lines = numbered(view)
+  if board.long_side() is none {
+    expect lines.is_empty()
+    return
+  }
+
+  ending = known.filter(word => board.then(word).closes_within(known, 7))
+  safe = known.filter(word => board.then(word).is_safe(known))
+  expect lines.map(listed_word).sorted()
+    == Set.of(if ending.is_empty() { safe } else { ending }).keys().sorted()
+  expect view.has(if lines.is_empty() { "He has no word for it." } else { "He proposes:" })
+  for at, line in lines {
+    expect line.starts_with("  {at + 1}. ")
+    next = board.then(listed_word(line))
+    side = next.long_side() else {
+      expect description(line) == "closes the inscription"
+      continue
+    }
+
+    count = words_to_go(line)
+    outlook = if ending.is_empty() {
+      "with no ending in sight"
+    } else {
+      expect next.closes_within(known, count)
+      "{count} {if count == 1 { "word" } else { "words" }} from an ending"
+    }
+
+    expect description(line) == "leaves {next.unmatched()} on the {side.name}, {outlook}"
+  }
+}
+
+// An ending reads the same backward, and is the board with words of his around it.
+fn check_ending(ending: Board, board: Board, known: [Text]) {
+  letters = only_letters(ending.words.join(""))
+  expect backward(letters) == letters
+  added = ending.words.size - board.words.size
+  on_left = List.filled_by(added + 1, count => count).first_where(count => {
+    board
+        .with_words(:left, ending.words[..count])
+        .with_words(:right, ending.words[count + board.words.size..])
+      == ending
+  }) else panic("the ending doesn't contain the plate")
+
+  his = ending.words[..on_left] + ending.words[on_left + board.words.size..]
+  expect his.all(word => known.has(word))
+}
+
+fn inscription(lines: [Text]) -> Text {
+  [line] = lines.filter(line => line.starts_with("    ") and not line.starts_with("     "))
+    else panic("there isn't exactly one inscription")
+  line
+}
+
+fn printed_board(lines: [Text]) -> Board { Board.printed(inscription(lines)) }
+
+// The side and the words that he says he has cut.
+fn announced(remark: Str) -> (Side, List<Text>)? {
+  (name, some(rest)) = (try remark.strip_prefix("He answers on the ")).cut(':') else return none
+  (try Side.from_name(name), board.printed_words(rest.replace("\"", "")))
+}
+
+// The board that a reply shows, less the words that he says he has cut.
+fn without_answer(reply: [Text]) -> Board {
+  (side, words) = announced(reply[0]) else return printed_board(reply)
+  printed_board(reply).without_words(side, words.size)
+}
+
+// The lines that have a number, a word and a description.
+fn numbered(lines: [Text]) -> List<Text> {
+  lines.filter(line => line.starts_with("  ") and line[2].is_digit())
+}
+
+fn description(line: Str) -> Text { line.words_n(3)[2] }
+
+// How many more words a proposal's line says that its ending takes.
+fn words_to_go(line: Str) -> Int {
+  description(line).words().filter_map(word => word.to_int()).sum()
+}
+
+fn listed_word(line: Str) -> Text { (line.words().get(1) else panic("no word")).lower_ascii() }
+
+test "every reply in a game agrees with the model" (
+  alphabet: Alphabet,
+  listed: [Draft; 5],
+  seed: u8,
+  opening: Draft,
+  plays: [Play; 14],
+) {
+  var game = Game(listed.map(draft => draft.spelling(alphabet)), seed)
+  game.play(:word(opening, none), alphabet)
+  for play in plays { game.play(play, alphabet) }
+
+  // Taking back every turn shows that no hidden one was recorded.
+  for _ in 0..game.turns.size { game.undo() }
+}
