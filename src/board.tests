@@ -88,3 +88,18 @@ pub fn Board.closes_within(self, known: [Text], count: Int) -> Bool {
   @long_side() is none
     or (count > 0 and known.any(word => @then(word).closes_within(known, count - 1)))
 }
+
+// The letters of a drawing, clockwise from the bottom around the plus sign at its center.
+pub fn around_rim(rows: [Text]) -> Text {
+  center_row = rows.find_where(row => row.has('+')) else panic("there's no center")
+  center_column = rows[center_row].find('+') else panic("there's no center")
+  var found = List<(F64, u8)>()
+  for row, line in rows {
+    for column, byte in line.bytes {
+      from_top = F64(column - center_column).atan2(F64(center_row - row))
+      if byte.is_letter() { found.push((from_top, byte)) }
+    }
+  }
+
+  only_letters(found.sorted_by(letter => letter.0).map(letter => letter.1).utf8_lossy())
+}

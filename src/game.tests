@@ -1,5 +1,5 @@
 // Plays generated games through the workshop, and checks each reply against a plain model.
-import ./board { Board, Side, backward, only_letters }
+import ./board { Board, Side, around_rim, backward, only_letters }
 import ./vocabulary { Vocabulary }
 import ./workshop { Workshop }
 
@@ -207,6 +207,13 @@ fn check_view(view: [Text], board: Board) {
   side = board.long_side() else {
     expect backward(only_letters(line)) == only_letters(line)
     expect view.last() == "The inscription is closed."
+    rim = view.filter(row => row.starts_with("     ") or row.is_empty())
+    if only_letters(line).size > 96 {
+      expect rim.all(row => row.is_empty())
+    } else {
+      expect around_rim(rim) == only_letters(line)
+    }
+
     return
   }
 

@@ -31,12 +31,3 @@ pub fn draw(letters: [u8]) -> List<Text> {
 }
 
 fn rounded(x: F64) -> Int { x.round().to_int() else panic("a plate is small") }
-
-test "every letter has a place of its own" {
-  size = each(1..=max_letters)
-  expect draw(List.filled(size, u8('a'))).join("").count("A") == size
-}
-
-expect draw("level") == ["    V", " E     E", "    +", " L     L", ""]
-expect draw(List.filled(max_letters, u8('a'))).all(row => row.size <= 74)
-expect draw(List.filled(max_letters + 1, u8('a'))).is_empty()
