@@ -14,3 +14,21 @@ expect parse([0xff]) fails :not_letters
 expect parse("?! '") fails :no_word
 expect parse("/left") fails :no_word
 expect parse("/undo twice") fails :unknown_command
+
+const gaps: List<Text> = [" ", "\t", ", ", "-", "—", "... ", "' '", "\u{a0}", "/", "“"]
+const spellings: List<Text> = ["a", "Z", "I'm", "O’er", "LEFT", "undo", "rock'n'roll"]
+
+test "an offer has each word that was typed, in order" (
+  first: u8,
+  rest: List<(u8, u8)>,
+  end: End?,
+) {
+  var typed: List<Text> = [spellings[Int(first) % spellings.size]]
+  var line = (end.map(side => "/{side.name} ") else "") + typed[0]
+  for (gap, spelling) in rest {
+    typed.push(spellings[Int(spelling) % spellings.size])
+    line += gaps[Int(gap) % gaps.size] + typed[typed.size - 1]
+  }
+
+  expect parse(line) == :offer(phrase(typed.join(" ").replace("’", "'")), end)
+}

@@ -80,3 +80,18 @@ test "he proposes the words with an ending, or else the safe ones" (
     }
   }
 }
+
+test "among many words that fit, he proposes five, and one closes if any would" (
+  listed: [Tiny; 14],
+  first: Tiny,
+  wanted_letters: u8,
+) {
+  words = Set.of(listed.map(tiny_text)).keys()
+  text = "|{tiny_text(first)}"
+  ending = words.filter(word => closes_within(at_short_end(text, word), words, 2))
+  closes = words.any(word => closes_within(at_short_end(text, word), words, 0))
+
+  proposals = propose(searcher_of(words.join(" ")), plate_of("[]{text[1..]}"), wanted_letters)
+  expect min(ending.size, 5) <= proposals.size <= 5
+  expect proposals.any(proposal => proposal.cuts[0].plate.is_closed()) == closes
+}
