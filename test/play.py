@@ -16,20 +16,53 @@ def inscription(reply):
     return [line for line in reply.splitlines() if re.match(r" {4}\S", line)][-1]
 
 
+def sides(reply):
+    """The letters on either side of an open inscription's middle."""
+    return tuple(map(letters, re.split(r"\(.\)|\|", inscription(reply))))
+
+
+def overhang(left, right):
+    """Checks that two sides mirror, and returns the end where letters hang, and those letters."""
+    matched = min(len(left), len(right))
+    assert left[::-1][:matched] == right[:matched], (left, right)
+    return "left" if len(left) > matched else "right", left[: len(left) - matched] + right[matched:]
+
+
+def numbered(reply):
+    return re.findall(r"^  \d\. (\S+) +(.*)$", reply, re.MULTILINE)
+
+
 def check(reply):
-    """Checks the inscription and its hanging letters, and returns whether it's closed."""
+    """Checks the inscription, what hangs and the proposals, and returns whether it's closed."""
     line = inscription(reply)
     if "The inscription is closed." in reply:
         assert letters(line) == letters(line)[::-1], reply
         return True
-    left, right = map(letters, re.split(r"\(.\)|\|", line))
-    matched = min(len(left), len(right))
-    assert left[::-1][:matched] == right[:matched], reply
-    hanging = left[: len(left) - matched] + right[matched:]
+    left, right = sides(reply)
+    end, hanging = overhang(left, right)
     assert letters(re.search(r"\[(.*)\]", line)[1]) == hanging, reply
-    end = "left" if len(left) > matched else "right"
-    assert f"Hanging on the {end}: {hanging.upper()}." in " ".join(reply.split()), reply
+    wanted = hanging[::-1].upper()
+    wants = f"right end wants {wanted}-" if end == "left" else f"left end wants -{wanted}"
+    unwrapped = " ".join(reply.split())
+    assert f"Hanging on the {end}: {hanging.upper()}. The {wants} " in unwrapped, reply
+
+    for word, outlook in numbered(reply):
+        after = (left, right + letters(word)) if end == "left" else (letters(word) + left, right)
+        next_end, leaves = overhang(*after)
+        expected = f"leaves {leaves.upper()} on the {next_end}," if leaves else "closes"
+        assert outlook.startswith(expected), reply
     return False
+
+
+def check_hint(hint, reply):
+    """Checks that each proposal has an ending, with the plate's letters around the same middle."""
+    assert [word for word, _ in numbered(hint)] == [word for word, _ in numbered(reply)], hint
+    plate, (left, right) = letters(inscription(reply)), sides(reply)
+    for _, text in numbered(hint):
+        ending = letters(text)
+        assert ending == ending[::-1], hint
+        assert len(ending) % 2 == len(plate) - len(left) - len(right), hint
+        assert ending[len(ending) // 2 - len(left) :].startswith(plate), hint
 
 
 def play_games():
@@ -39,7 +72,9 @@ def play_games():
         def say(line):
             game.stdin.write(f"{line}\n/unknown\n")
             game.stdin.flush()
-            return "".join(iter(lambda: next(game.stdout), END_OF_REPLY))
+            reply = "".join(iter(lambda: next(game.stdout), END_OF_REPLY))
+            next(game.stdout)  # The empty line that follows every reply.
+            return reply
 
         # These are the words that the greeting suggests.
         for word in ["star", "devil", "banana", "wolf"]:
@@ -47,6 +82,10 @@ def play_games():
             reply = say(word)
             assert "He answers" in reply and not check(reply), reply
             before = inscription(reply)
+            check_hint(say("/hint"), reply)
+            assert say("xqx").startswith("That does not mirror")
+            assert say("6").startswith("He has made no proposal")
+            assert reply.endswith(say("")), reply
             check(say("1"))
             reply = say("/undo")
             assert inscription(reply) == before and not check(reply), reply
