@@ -93,10 +93,16 @@ fn with_middle(text: Str, half_letters: Int) -> Text {
   claim letters_and("(|)", result) == around_middle(letters, half_letters)
 
   at = letter_offset(text, half_letters / 2)
-  proof without_marks("(|)", text.bytes[..at])
-  proof without_marks("(|)", text.bytes[at..])
-  if half_letters % 2 == 0 { return "{text[..at]}|{text[at..]}" }
-  proof without_marks("(|)", text.bytes[at + 1..])
+  if half_letters % 2 == 0 {
+    proof barring(text.bytes[..at], text.bytes[at..])
+    return "{text[..at]}|{text[at..]}"
+  }
+
+  // The letter in parentheses is the one at the middle, and the rest come after it.
+  prove text.bytes[at..] == text.bytes[at..at + 1] + text.bytes[at + 1..]
+  prove letters_in(text.bytes[at..at + 1]) == [letters[half_letters / 2]]
+  prove letters_in(text.bytes[at + 1..]) == letters[half_letters / 2 + 1..]
+  proof parenthesizing(text.bytes[..at], text.bytes[at..at + 1], text.bytes[at + 1..])
   "{text[..at]}({text[at..at + 1]}){text[at + 1..]}"
 }
 
@@ -110,15 +116,11 @@ fn with_brackets(text: Str, from: Int, to: Int) -> Text {
 
   start = letter_offset(text, from)
   stop = letter_offset(text, to - 1) + 1
-  prove start < stop
-  prove text.bytes[..stop] == text.bytes[..stop - 1] + [text[stop - 1]]
-  prove letters_in(text.bytes[..stop]).size == to
+
+  // What comes before `start` and after `stop` accounts for the other letters, so just the ones
+  // that were asked for lie between.
   prove text.bytes == text.bytes[..stop] + text.bytes[stop..]
-  prove letters_in(text.bytes[..stop]) == letters[..to]
-  prove letters_in(text.bytes[stop..]) == letters[to..]
-  prove text.bytes[..stop] == text.bytes[..start] + text.bytes[start..stop]
   prove letters_in(text.bytes[start..stop]) == letters[from..to]
-  prove text.bytes == text.bytes[..start] + text.bytes[start..stop] + text.bytes[stop..]
   proof bracketing(text.bytes[..start], text.bytes[start..stop], text.bytes[stop..])
   "{text[..start]}[{text[start..stop]}]{text[stop..]}"
 }
@@ -145,6 +147,24 @@ fn letter_offset(text: Str, position: Int) -> Size {
 
 spec fn lacks(marks: [u8], line: [u8]) -> Bool {
   every byte in line { not marks.has(byte) }
+}
+
+proof fn barring(before: [u8], after: [u8]) {
+  require lacks("(|)", before), lacks("(|)", after)
+  claim letters_and("(|)", before + ['|'] + after) == letters_in(before) + ['|'] + letters_in(after)
+
+  without_marks("(|)", before)
+  without_marks("(|)", after)
+}
+
+proof fn parenthesizing(before: [u8], inside: [u8], after: [u8]) {
+  require lacks("(|)", before), lacks("(|)", inside), lacks("(|)", after)
+  claim letters_and("(|)", before + ['('] + inside + [')'] + after)
+    == letters_in(before) + ['('] + letters_in(inside) + [')'] + letters_in(after)
+
+  without_marks("(|)", before)
+  without_marks("(|)", inside)
+  without_marks("(|)", after)
 }
 
 proof fn bracketing(before: [u8], inside: [u8], after: [u8]) {
