@@ -154,7 +154,7 @@ proof fn barring(before: [u8], after: [u8]) {
   claim letters_and("(|)", before + ['|'] + after) == letters_in(before) + ['|'] + letters_in(after)
 
   without_marks("(|)", before)
-  without_marks("(|)", after)
+  without_marks("(|)", after)  // So the bar is the only mark.
 }
 
 proof fn parenthesizing(before: [u8], inside: [u8], after: [u8]) {
@@ -163,8 +163,8 @@ proof fn parenthesizing(before: [u8], inside: [u8], after: [u8]) {
     == letters_in(before) + ['('] + letters_in(inside) + [')'] + letters_in(after)
 
   without_marks("(|)", before)
-  without_marks("(|)", inside)
-  without_marks("(|)", after)
+  without_marks("(|)", inside)  // So the parentheses hold only letters...
+  without_marks("(|)", after)   // ...and are the only marks.
 }
 
 proof fn bracketing(before: [u8], inside: [u8], after: [u8]) {
