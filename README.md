@@ -22,15 +22,47 @@ The bar marks the middle, and the brackets hold the hanging letters. Now type an
 Many English words can't be spelled backward by others, such as "house". He says so, and you can go on by yourself or undo. His words are in src/vocabulary.txt.
 
 ## What's proved
+**The plate**
 - The letters of a closed plate's words read the same backward.
 - The hanging letters that a plate reports are exactly those with no partner across the middle, and every other letter equals its partner. That holds for every plate, so it holds after an undo.
-- A plate that has been started refuses words only if they don't mirror the hanging letters. Otherwise it adds them at the end that was asked for, and its middle stays put.
-- The history's undo gives back the plate that was recorded before the last one.
+- A blank plate takes any words. A plate that has been started refuses words only if they don't mirror the hanging letters.
+
+**A turn** (src/turns.stet states these)
+- Words that fit, or the number of a proposal, make exactly one turn. It adds your words at your end, and nothing else but words from his vocabulary at the opposite end.
+- A refused word, a number with no proposal, a line that can't be read, an empty line, `/hint`, `/help` and `/quit` leave the plate and its history as they were.
+- `/undo` takes back exactly one turn, if there is one, and leaves the plate and its history as they were before that turn.
+- `/finish` cuts the first ending that he has in mind, in one turn, or changes nothing if he has none. `/new` is one turn too, unless the plate is blank already.
+- Only `/undo` and `/new` take letters away or move the middle.
+
+**The engraver**
+- Each word that he proposes or cuts is in his vocabulary, and goes at the end opposite the hanging letters. The plate that comes with it is the one before with just that word added.
+- An answer that he works out doesn't stop while letters still hang at the end that he's answering. That the turn cuts all of it is only tested.
+- He makes at most five proposals.
+
+**The screen**
+- After each turn and each undo, unless the plate is blank, the reply has a line with just the plate's letters, in order. If the plate is closed, that line reads the same backward. If not, it has one pair of brackets, around exactly the hanging letters, and one mark at the middle.
+- The functions that spell out the hanging letters, the wanted letters and an ending's text give the right letters.
+
+## Where the proofs stop
+- They start from the words or the command that a line was read as. Reading the line is only tested.
+- They end at the lines of the reply. Wrapping and printing those is only tested, and so is every line but the inscription's own.
+- Most of them are about calls that return. It isn't proved that the program never panics, or that his search ends.
+- They limit what he may do. An engraver who never answered or proposed would meet them, so that he does is only tested.
 
 ## What's checked on every call
-Each word that the engraver proposes or cuts is first tried on the plate. It's proved that none gets past this check unless it closes the inscription or leaves an overhang that a word of his can continue.
+Each word that the engraver proposes or cuts is first tried on the plate. The search that finds the words isn't proved, but it's proved that nothing gets past these checks:
+- A word that doesn't mirror the hanging letters stops the program. No test has met one.
+- A word is dropped unless it closes the inscription or leaves an overhang that a word of his can continue.
+- An ending is promised only if the plate that he tried it on is closed. Such a plate reads the same backward, and contains the one on the bench.
 
 ## What's only tested
-- That the printed text, its brackets and its "Hanging" line match the plate, that a refused word changes nothing, and that one undo is one whole turn. Generated games check each screen, and test/play.py plays the built program.
-- That he finds an ending whenever one is within eight words. This is compared with a search that tries every word, on small vocabularies.
-- That he answers at the opposite end, where he puts the middle, his taste in grammar, the punctuation, the drawing and the explanation.
+src/game.tests checks every reply of generated games against a plain model of the plate, with capitals and apostrophes among the words. test/play.py plays the built program, with its whole vocabulary. Between them they check:
+- That the "Hanging" line names the right ends, the hanging letters and the wanted ones.
+- That a proposal leaves what it says, that its number cuts the word that was shown, and that the answer he announces is the one that he cut.
+- That each ending printed by `/hint` reads the same backward and contains the plate.
+
+Other tests check:
+- That an offer has each word that was typed, in order, on generated phrases.
+- That he finds an ending whenever one is within eight words, and proposes a word that closes if any would. These are compared with trying every word, on small vocabularies.
+- That the drawn rim has the letters in order, at every size from 1 to 96.
+- That a first offer closes at once if it's a palindrome, where else he puts the middle, his taste in grammar, the punctuation and the explanation, mostly by examples.
