@@ -68,3 +68,20 @@ test "a closed inscription can be opened again at either end" {
 
 expect panama_bench().reply("quit").last()
   == "(That was taken as a word. For the command, type /quit.)"
+
+// "A" would leave ILOR, of which he could absorb only the I.
+test "he doesn't propose a word that he would have no word to follow" {
+  var bench = Workshop(vocabulary.standard())
+  expect bench.say("sailor").ends_with("The left end wants -ROLIA\nHe has no word for it.")
+}
+
+// The ending takes ten words, and there's none with the middle on the first D.
+test "he doesn't put the middle at a dead end when an ending is only far off" {
+  var bench = Workshop(vocabulary.standard())
+  var reply = bench.say("drawer devil star wolf pots evil rats live on time")
+  for _ in 0..20 {
+    if reply.contains("He proposes:") { reply = bench.say("1") }
+  }
+
+  expect reply.contains("The inscription is closed.")
+}
