@@ -89,6 +89,20 @@ pub fn Board.closes_within(self, known: [Text], count: Int) -> Bool {
     or (count > 0 and known.any(word => @then(word).closes_within(known, count - 1)))
 }
 
+// Whether any number of these words can close it.
+pub fn Board.can_close(self, known: [Text]) -> Bool {
+  var seen = Set<(Side, Text)>(), waiting: List<Board> = [self]
+  while waiting.pop() is some(board) {
+    if not board.mirrors() { continue }
+    side = board.long_side() else return true
+    if seen.has((side, board.unmatched())) { continue }
+    seen.add((side, board.unmatched()))
+    waiting += known.map(word => board.then(word))
+  }
+
+  false
+}
+
 // The letters of a drawing, clockwise from the bottom around the plus sign at its center.
 pub fn around_rim(rows: [Text]) -> Text {
   center_row = rows.find_where(row => row.has('+')) else panic("there's no center")

@@ -1,3 +1,4 @@
+import ./board { Board, backward }
 import ./helpers { Tiny, plate_of, tiny_text }
 import ./plate { openings }
 
@@ -13,7 +14,10 @@ fn answered(words: Str, marked: Str) -> List<Text> {
 
 // "Lodestar" would leave LODE, and nothing begins with EDOL or a part of it.
 expect proposed("lodestar", "[]rats") == []
-expect proposed("lodestar Ed", "[]rats") == ["lodestar"]
+
+// "Ed" would go on from LODE, but only as far as LO.
+expect proposed("lodestar Ed", "[]rats") == []
+expect proposed("lodestar Ed ol", "[]rats") == ["lodestar"]
 expect proposed("lodestar Ed star", "[]rats") == ["star"]
 
 expect answered("lodestar Ed", "[]rats") == []
@@ -57,7 +61,7 @@ fn closes_within(text: Str, words: [Text], count: Int) -> Bool {
         and words.any(word => closes_within(at_short_end(text, word), words, count - 1))))
 }
 
-test "he proposes the words with an ending, or else the safe ones" (
+test "he proposes the words with an ending in sight, or else those with one further off" (
   listed: [Tiny; 5],
   first: Tiny,
   end: End,
@@ -65,11 +69,11 @@ test "he proposes the words with an ending, or else the safe ones" (
   words = Set.of(listed.map(tiny_text)).keys()
   text = if end == :left { "{tiny_text(first)}|" } else { "|{tiny_text(first)}" }
   ending = words.filter(word => closes_within(at_short_end(text, word), words, 7))
-  safe = words.filter(word => is_safe(at_short_end(text, word), words))
+  far = words.filter(word => Board.printed(text).then(word).can_close(words))
 
   proposals = propose(searcher_of(words.join(" ")), plate_of(text.replace("|", "[]")), 0)
   expect proposals.map(proposal => proposal.cuts[0].word.spelling).sorted()
-    == (if ending.is_empty() { safe } else { ending }).sorted()
+    == (if ending.is_empty() { far } else { ending }).sorted()
   for proposal in proposals {
     expect proposal.has_ending() == not ending.is_empty()
     var built = text
@@ -94,4 +98,41 @@ test "among many words that fit, he proposes five, and one closes if any would" 
   proposals = propose(searcher_of(words.join(" ")), plate_of("[]{text[1..]}"), wanted_letters)
   expect min(ending.size, 5) <= proposals.size <= 5
   expect proposals.any(proposal => proposal.cuts[0].plate.is_closed()) == closes
+}
+
+test "whoever takes a proposal closes the inscription, or is offered another" (
+  listed: [Tiny; 5],
+  first: [Tiny; 2],
+  picks: [u8; 6],
+) {
+  searcher = searcher_of(listed.map(tiny_text).join(" "))
+  var proposals = propose(searcher, plate_of("[]" + first.map(tiny_text).join(" ")), 0)
+  if proposals.is_empty() { return }
+  for pick in picks {
+    plate = proposals[Int(pick) % proposals.size].cuts[0].plate
+    if plate.is_closed() { return }
+    proposals = propose(searcher, plate, 0)
+    expect not proposals.is_empty()
+  }
+}
+
+// The offer is a dozen of his words spelled backward, so some place for the middle has an ending.
+test "he keeps to a way that has an ending, however far off it is" (
+  listed: [Tiny; 4],
+  picks: [u8; 12],
+) {
+  words = Set.of(listed.map(tiny_text)).keys()
+  offer = picks.map(pick => backward(words[Int(pick) % words.size])).join(" ")
+  searcher = searcher_of(words.join(" "))
+  plate = choose(searcher, openings(helpers.phrase(offer), 99), 0)
+  if plate.is_closed() { return }
+
+  letters = offer.replace(" ", "")
+  half = plate.half_letters()
+  board = Board { words: [], left: letters[..half / 2], right: letters[(half + 1) / 2..] }
+  proposals = propose(searcher, plate, 0)
+  expect not proposals.is_empty()
+  for proposal in proposals {
+    expect board.then(proposal.cuts[0].word.spelling).can_close(words)
+  }
 }

@@ -228,7 +228,8 @@ fn check_view(view: [Text], board: Board) {
   )
 }
 
-// He proposes the words that have an ending, or else the safe ones, and says what each leaves.
+// He proposes the words with an ending in sight, or else those with one further off, and says what
+// each leaves.
 fn check_proposals(view: [Text], board: Board, known: [Text]) {
   lines = numbered(view)
   if board.long_side() is none {
@@ -237,9 +238,9 @@ fn check_proposals(view: [Text], board: Board, known: [Text]) {
   }
 
   ending = known.filter(word => board.then(word).closes_within(known, 7))
-  safe = known.filter(word => board.then(word).is_safe(known))
+  far = known.filter(word => board.then(word).can_close(known))
   expect lines.map(listed_word).sorted()
-    == Set.of(if ending.is_empty() { safe } else { ending }).keys().sorted()
+    == Set.of(if ending.is_empty() { far } else { ending }).keys().sorted()
   expect view.has(if lines.is_empty() { "He has no word for it." } else { "He proposes:" })
   for at, line in lines {
     expect line.starts_with("  {at + 1}. ")
