@@ -52,7 +52,7 @@ Many English words can't be spelled backward by others, such as "house". He says
 ## What's checked on every call
 Each word that the engraver proposes or cuts is first tried on the plate. The search that finds the words isn't proved, but it's proved that nothing gets past these checks:
 - A word that doesn't mirror the hanging letters stops the program. No test has met one.
-- A word is dropped unless it closes the inscription or leaves an overhang that a word of his can continue.
+- So does a word that leaves an overhang that no word of his mirrors, even in part. That looks just one word ahead, so that he never leads you into a dead end is only tested.
 - An ending is promised only if the plate that he tried it on is closed. Such a plate reads the same backward, and contains the one on the bench.
 
 ## What's only tested
@@ -63,6 +63,7 @@ src/game.tests checks every reply of generated games against a plain model of th
 
 Other tests check:
 - That an offer has each word that was typed, in order, on generated phrases.
+- That every word he proposes can lead to an ending, however far off, so whoever takes one either closes the inscription or is offered another.
 - That he finds an ending whenever one is within eight words, and proposes a word that closes if any would. These are compared with trying every word, on small vocabularies.
 - That the drawn rim has the letters in order, at every size from 1 to 96.
 - That a first offer closes at once if it's a palindrome, where else he puts the middle, his taste in grammar, the punctuation and the explanation, mostly by examples.

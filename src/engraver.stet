@@ -68,7 +68,7 @@ pub fn propose(searcher: Searcher, plate: Plate, wanted_letters: Int) -> List<Pr
   var proposals = List<Proposal>()
   for line in lines {
     if proposals.size == max_proposals or (sees_ending and line.cost is none) { break }
-    if try_line(searcher.known, plate, line) is some(proposal) { proposals.push(proposal) }
+    proposals.push(try_line(searcher.known, plate, line))
   }
 
   proposals
@@ -76,11 +76,11 @@ pub fn propose(searcher: Searcher, plate: Plate, wanted_letters: Int) -> List<Pr
 
 fn closes_at_once(line: Line) -> Bool { line.cost is not none and line.words.size == 1 }
 
-// Returns none if a word of the line leaves an overhang that he couldn't continue.
-fn try_line(known: Vocabulary, from: Plate, line: Line) -> Proposal? {
+// Tries each word of a line on the plate, and panics if the search was wrong about one.
+fn try_line(known: Vocabulary, from: Plate, line: Line) -> Proposal {
   proved require every word in line.words { known.has(word) }
-  claim if result is some(proposal) { may_cut_all(known, from, proposal.cuts) }
-  claim if result is some(proposal) { proposal.last_plate().keeps(from) }
+  claim may_cut_all(known, from, result.cuts)
+  claim result.last_plate().keeps(from)
 
   var cuts = List<Cut>()
   for word in line.words {
@@ -91,7 +91,7 @@ fn try_line(known: Vocabulary, from: Plate, line: Line) -> Proposal? {
     plate = before.extended(end, [word]) else panic("the search only uses words that fit")
     if plate.overhang() is some(hanging)
         and not known.entries.any(entry => continues(entry.word, hanging)) {
-      return none
+      panic("the search only uses words that he can go on from")
     }
 
     cuts.push(Cut { word, end, plate })
@@ -139,13 +139,18 @@ proof fn cuts_add_up(known: Vocabulary, from: Plate, cuts: [Cut], end: End) {
 }
 
 // Where the player's words could go in several ways, he takes one that closes, or else the one with
-// the best ending, or else the first.
+// the best ending in sight, or else the first that has an ending at all, or else the first.
 pub fn choose(searcher: Searcher, plates: [Plate], wanted_letters: Int) -> Plate {
   require not plates.is_empty()
   claim plates.has(result)
   claim if plates[0].is_closed() { result == plates[0] }
 
   if plates.size == 1 or plates[0].is_closed() { return plates[0] }
-  costs = plates.map(plate => searcher.lines(plate, wanted_letters).first()?.cost)
-  plates[costs.find_min_by(cost => (cost is none, cost else 0)) else panic("there are some")]
+  ranks = plates.map(plate => {
+    lines = searcher.lines(plate, wanted_letters)
+    cost = lines.first()?.cost
+    (lines.is_empty(), cost is none, cost else 0)
+  })
+
+  plates[ranks.find_min_by(rank => rank) else panic("there are some")]
 }

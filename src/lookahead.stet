@@ -57,6 +57,33 @@ fn after(hanging: Overhang, word: [u8]) -> Overhang? {
   }
 }
 
+// Whether any number of words can close an overhang. It goes along the letters once, so that a long
+// overhang isn't copied for each word that absorbs some of it.
+fn Index.can_close(self, from: Overhang) -> Bool {
+  var waiting: List<Overhang> = [from], seen = Set<Overhang>()
+  while waiting.pop() is some(hanging) {
+    end = hanging.end.opposite()
+    index = @ends[Int(end)]
+    var absorbed = Set<Int>.of([0])  // The counts of letters that whole words can absorb.
+    for at in 0..hanging.letters.size {
+      if not absorbed.has(at) { continue }
+      rest = hanging.letters[at..]
+      for word in index.fitting(rest) {
+        letters = index.letters[word]
+        if letters.size == rest.size { return true }
+        if letters.size < rest.size {
+          absorbed.add(at + letters.size)
+        } else {
+          next = Overhang { end, letters: letters[rest.size..] }
+          if seen.add(next) { waiting.push(next) }
+        }
+      }
+    }
+  }
+
+  false
+}
+
 // Cutting `word` at `end` leads to the place at position `to`.
 pub data Move { word: Size, end: End, to: Size }
 
@@ -68,7 +95,8 @@ pub data Place { moves: List<Move> = [], distance: Int = reach + 1 }
 pub const closed = 0
 pub const origin = 1
 
-// The origin has a move for every word that fits. Other places keep only moves toward an ending.
+// The origin has a move for every word that can lead to an ending, however far off. Other places
+// keep only moves toward an ending that's within reach.
 pub fn Index.explore(self, from: Overhang) -> List<Place> {
   var places: List<Place> = [Place { distance: 0 }, Place {}]
   var positions = Map<Overhang, Size>(), frontier: List<(Size, Overhang)> = [(origin, from)]
@@ -79,6 +107,7 @@ pub fn Index.explore(self, from: Overhang) -> List<Place> {
       for word in index.fitting(hanging.letters) {
         var to: Size = closed
         if after(hanging, index.letters[word]) is some(next) {
+          if at == origin and not @can_close(next) { continue }
           to = positions.get_or_insert(next, places.size)
           if to == places.size {
             places.push(Place {})

@@ -18,7 +18,7 @@ const repeated_short_word_cost = 1
 const unfinished_cost = 3  // The most that the beam holds against an end that's in mid-sentence.
 
 // Words to cut one after another, each opposite the letters that then hang. Without a cost, it's
-// one word that has no ending in sight.
+// one word whose ending is too far off to see.
 pub data Line { words: List<Word>, cost: Int? }
 
 pub type Searcher {
@@ -42,8 +42,8 @@ pub fn Searcher.new(take known: Vocabulary, seed: Int? = none) -> Searcher {
   Searcher { index: Index(known), steps, whims, known }
 }
 
-// A line for each word that fits, cheapest first. An ending costs more for each letter by which it
-// adds fewer than `wanted_letters`.
+// A line for each word that can lead to an ending, cheapest first. An ending costs more for each
+// letter by which it adds fewer than `wanted_letters`.
 pub fn Searcher.lines(self, plate: Plate, wanted_letters: Int) -> List<Line> {
   claim every line in result {
     every word in line.words { @known.has(word) }

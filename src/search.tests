@@ -9,8 +9,12 @@ fn found(listing: Str, marked: Str, wanted_letters: Int = 0) -> List<Text> {
     )
 }
 
-test "a word with an ending several words away comes before one with none" {
-  expect found("cry: clan a plan panama man", "a [c]anal") == ["plan panama a man a", "clan?"]
+test "an ending may be several words away, and a word with none is left out" {
+  expect found("cry: clan a plan panama man", "a [c]anal") == ["plan panama a man a"]
+}
+
+test "a word with an ending in sight comes before one whose ending is further off" {
+  expect found("cry: b a aaaaaaaab", "[]baaaaaaaa") == ["aaaaaaaab", "b?"]
 }
 
 test "the same letters are spelled in the way that reads as grammar" {

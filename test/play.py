@@ -108,6 +108,11 @@ def play_long_inputs():
         done = subprocess.run(COMMAND, input=text, text=True, capture_output=True, check=True)
         assert check(done.stdout) == closes
 
+    # This ending is 60,000 words off, and he still has a word toward it.
+    text = "rats live on " * 20_000
+    done = subprocess.run(COMMAND, input=text, text=True, capture_output=True, check=True)
+    assert not check(done.stdout) and numbered(done.stdout)
+
 
 play_games()
 play_long_inputs()
