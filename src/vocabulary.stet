@@ -2,11 +2,12 @@
 import ./senses { Class, Sense, Theme }
 import ./word { Word }
 
-pub data Entry { word: Word, senses: List<Sense> }
+// `listed_at` is the word's position among his own, banned or not. A taught word has none.
+pub data Entry { word: Word, senses: List<Sense>, listed_at: Size? = none }
 
 pub type Vocabulary {
-  pub readonly entries: List<Entry> = [],
-  by_spelling: Map<Text, Size> = Map(),  // In lower case.
+  pub readonly entries: List<Entry>,  // The words that he may use.
+  by_key: Map<Text, Entry>,           // Those, and the banned ones, which he still reads.
 }
 
 pub spec fn Vocabulary.has(self, word: Word) -> Bool {
@@ -22,7 +23,7 @@ pub fn standard() -> Vocabulary {
 // The format is described in vocabulary.txt. A listing is part of the program, so a mistake in one
 // is a panic.
 pub fn Vocabulary.parse(text: Str) -> Vocabulary {
-  var vocabulary = Vocabulary {}
+  var by_key = Map<Text, Entry>()
   for line in text.lines() {
     if line.is_blank() or line.starts_with("#") { continue }
     (heading, some(items)) = line.cut(':') else panic("a line has no colon")
@@ -30,23 +31,20 @@ pub fn Vocabulary.parse(text: Str) -> Vocabulary {
     theme = theme_name.map(name => Theme.from_name(name) else panic("a theme is unknown"))
     for item in items.words() {
       for (spelling, class) in forms(kind, item) {
-        vocabulary.learn(spelling, Sense { class, theme })
+        learn(edit by_key, spelling, Sense { class, theme })
       }
     }
   }
 
-  vocabulary
+  Vocabulary { entries: by_key.values(), by_key }
 }
 
-fn Vocabulary.learn(edit self, spelling: Str, sense: Sense) {
-  at = @by_spelling.get_or_insert(spelling.lower_ascii(), @entries.size)
-  if at == @entries.size {
-    word = Word.of(spelling) else panic("a word has more than letters")
-    @entries.push(Entry { word, senses: [] })
-  }
+fn learn(edit by_key: Map<Text, Entry>, spelling: Str, sense: Sense) {
+  word = Word.of(spelling) else panic("a word has more than letters")
+  listed_at = by_key.size
+  edit known = by_key.get_or_insert(word.key(), Entry { word, senses: [], listed_at }).senses
 
   // Where a class is listed under two themes, the first stands.
-  edit known = @entries[at].senses
   if not known.any(other => other.class == sense.class) { known.push(sense) }
 }
 
@@ -91,10 +89,20 @@ fn stem_before_y(plain: Str) -> Str? {
   if "aeiou".has(try stem.bytes.last()) { none } else { stem }
 }
 
+pub fn Vocabulary.find(self, key: Str) -> read Entry? { @by_key.get(key) }
+
+// His words without those that have these keys, and with the taught ones after them.
+pub fn Vocabulary.revised(self, banned: Set<Text>, taught: [Word]) -> Vocabulary {
+  added = taught.map(word => Entry { word, senses: @senses(word) })
+  var by_key = @by_key
+  for entry in added { by_key[entry.word.key()] = entry }
+  Vocabulary { entries: @entries.filter(entry => not banned.has(entry.word.key())) + added, by_key }
+}
+
 // What a word can be. For one that he doesn't know, he guesses from its shape.
 pub fn Vocabulary.senses(self, word: Word) -> List<Sense> {
-  spelling = word.spelling.lower_ascii()
-  if @by_spelling.get(spelling) is some(at) { return @entries[at].senses }
+  spelling = word.key()
+  if @find(spelling) is some(entry) { return entry.senses }
   classes: List<Class> = if spelling != word.spelling {
     [:name]
   } else if spelling.ends_with("ly") {

@@ -43,6 +43,9 @@ pub fn Word.of(spelling: Str) -> Word? {
   Word { spelling, letters }
 }
 
+// What tells words apart. Apostrophes do, and capitals don't.
+pub fn Word.key(self) -> Text { @spelling.lower_ascii() }
+
 // The letters of these words, in reading order.
 pub spec fn spelled(words: [Word]) -> [u8] {
   claim is_lower(result)
