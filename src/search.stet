@@ -1,6 +1,7 @@
 // For each word that fits an overhang, finds an ending that reads well. It's a beam search over the
 // lookahead's map. It follows only moves that can still close in time, so a narrow beam may miss
 // the best ending, but never the only one.
+import fnv
 import random
 import ./grammar { Span, Stage, Step, neighbor_cost }
 import ./lookahead { Index, Move, Place, closed, origin, reach }
@@ -30,16 +31,25 @@ pub type Searcher {
 
 // A seed gives him a slight distaste for some words, so that sittings differ.
 pub fn Searcher.new(take known: Vocabulary, seed: Int? = none) -> Searcher {
-  var whims = List.filled(known.entries.size, 0)
-  if seed is some(number) {
-    var rng = random.new(number)
-    for edit whim in whims {
-      if rng.below(3) == 0 { whim = whim_cost }
-    }
-  }
-
+  whims = seed.map(number => draw_whims(known, number)) else List.filled(known.entries.size, 0)
   steps = known.entries.map(entry => grammar.steps(entry.senses))
   Searcher { index: Index(known), steps, whims, known }
+}
+
+// Each word has the same chance of a whim, and keeps it whatever else is taught or banned.
+fn draw_whims(known: Vocabulary, seed: Int) -> List<Int> {
+  var rng = random.new(seed), draws = List<Int>()
+  known.entries.map(entry => {
+    draw = if entry.listed_at is some(at) {
+      while draws.size <= at { draws.push(rng.below(3)) }
+      draws[at]
+    } else {
+      var words_rng = random.new(i128(seed) + fnv.hash_64(entry.word.key()))
+      words_rng.below(3)
+    }
+
+    if draw == 0 { whim_cost } else { 0 }
+  })
 }
 
 // A line for each word that can lead to an ending, cheapest first. An ending costs more for each
