@@ -1,13 +1,18 @@
 // Reads what the player types.
 import unicode
+import ./lists { Change }
 import ./plate { End }
-import ./word { Word }
+import ./word { Phrase, Word }
 
-pub type Command = offer(words: Phrase, end: End?) | pick(number: Int) | order(Order) | look
+pub type Command =
+  | offer(words: Phrase, end: End?)
+  | pick(number: Int)
+  | order(Order)
+  | look
+  | change(Change)
+  | show_lists
 
-pub type Phrase = List<Word> where it.size > 0
-
-// The commands that take nothing. Each is typed as a slash and its name.
+// The commands of the game itself that take nothing. Each is typed as a slash and its name.
 pub table Order | summary: Str {
   hint          | "see the ending that he has in mind for each proposal"
   finish        | "have him cut the first of those endings"
@@ -30,7 +35,13 @@ pub fn parse(line: [u8]) -> Command {
   command = text.strip_prefix("/") else return :offer(parse_phrase(text), none)
   (name, rest) = unicode.split_prefix_where(command, c => not c.is_space())
   if End.from_name(name.lower_ascii()) is some(end) { return :offer(parse_phrase(rest), end) }
-  :order(Order.from_name(command.lower_ascii()) else fail Mistake.unknown_command)
+  match name.lower_ascii() {
+    "teach" => :change(:teach(parse_phrase(rest)))
+    "ban" => :change(:ban(parse_phrase(rest)))
+    "nonames" if rest.is_empty() => :change(:no_names)
+    "words" if rest.is_empty() => :show_lists
+    else => :order(Order.from_name(command.lower_ascii()) else fail Mistake.unknown_command)
+  }
 }
 
 // Punctuation only separates words, apart from an apostrophe inside one.

@@ -7,6 +7,10 @@ expect parse("/Undo") == :order(:undo)
 expect parse("undo") == :offer(phrase("undo"), none)
 expect parse("3") == :pick(3)
 expect parse(" ") == :look
+expect parse("/Teach rete, O’er") == :change(:teach(phrase("rete O'er")))
+expect parse("/ban\tReg") == :change(:ban(phrase("Reg")))
+expect parse("/nonames ") == :change(:no_names)
+expect parse("/WORDS") == :show_lists
 
 expect parse("café") fails :not_letters
 expect parse("r2d2") fails :not_letters
@@ -14,6 +18,10 @@ expect parse([0xff]) fails :not_letters
 expect parse("?! '") fails :no_word
 expect parse("/left") fails :no_word
 expect parse("/undo twice") fails :unknown_command
+expect parse("/teach zebu r2d2") fails :not_letters
+expect parse("/ban") fails :no_word
+expect parse("/nonames Reg") fails :unknown_command
+expect parse("/words taught") fails :unknown_command
 
 const gaps: List<Text> = [" ", "\t", ", ", "-", "—", "... ", "' '", "\u{a0}", "/", "“"]
 const spellings: List<Text> = ["a", "Z", "I'm", "O’er", "LEFT", "undo", "rock'n'roll"]

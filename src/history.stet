@@ -1,30 +1,39 @@
-// The plate as it was after each turn, so that turns can be taken back.
+// What each turn did to the plate and to the lists, so that turns can be taken back.
+import ./lists { Change }
 import ./plate { Plate }
 
-// A blank plate is none. The last one is the one on the bench.
-pub type History { pub readonly plates: List<Plate?> } where plates.size > 0
+// The plate after a turn, which is none if it's blank, and what that turn did to the lists.
+pub data Turn { plate: Plate?, changes: List<Change> = [] }
 
-pub fn History.new() -> History { History { plates: [none] } }
+// The first is how the sitting began, and the last has the plate that's on the bench.
+pub type History { pub readonly turns: List<Turn> } where turns.size > 0
 
-pub fn History.current(self) -> read Plate? { @plates[@plates.size - 1] }
+pub fn History.new() -> History { History { turns: [Turn { plate: none }] } }
+
+pub fn History.last(self) -> read Turn { @turns[@turns.size - 1] }
+
+pub fn History.current(self) -> read Plate? { @last().plate }
+
+// The changes that made the lists as they are now, in order.
+pub fn History.changes(self) -> List<Change> { @turns.flat_map(turn => turn.changes) }
 
 // Whether this is `before` with exactly one more turn.
 pub spec fn History.follows(self, before: History) -> Bool {
-  @plates[..@plates.size - 1] == before.plates
+  @turns[..@turns.size - 1] == before.turns
 }
 
-pub fn History.record(edit self, take plate: Plate?) {
-  claim @plates == old @plates + [old plate]
+pub fn History.record(edit self, take turn: Turn) {
+  claim @turns == old @turns + [old turn]
 
-  @plates.push(plate)
+  @turns.push(turn)
 }
 
 // Returns false if there's no turn to take back.
 pub fn History.undo(edit self) -> Bool {
-  claim result == ((old @plates).size > 1)
-  claim @plates == if result { (old @plates)[..(old @plates).size - 1] } else { old @plates }
+  claim result == ((old @turns).size > 1)
+  claim @turns == if result { (old @turns)[..(old @turns).size - 1] } else { old @turns }
 
-  if @plates.size == 1 { return false }
-  @plates.truncate(@plates.size - 1)
+  if @turns.size == 1 { return false }
+  @turns.truncate(@turns.size - 1)
   true
 }

@@ -1,8 +1,7 @@
 // The words that the player has taught the engraver, and the words of his own that are banned.
-import ./command { Phrase }
 import ./senses { Sense }
 import ./vocabulary { Entry, Vocabulary }
-import ./word { Word }
+import ./word { Phrase, Word }
 
 pub type Change = teach(Phrase) | ban(Phrase) | no_names
 

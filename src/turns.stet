@@ -95,5 +95,5 @@ pub spec fn after_new(before: History, after: History) -> Bool {
 
 // An undo takes back exactly one turn, if there is one.
 pub spec fn after_undo(before: History, after: History) -> Bool {
-  if before.plates.size > 1 { before.follows(after) } else { after == before }
+  if before.turns.size > 1 { before.follows(after) } else { after == before }
 }

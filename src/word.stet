@@ -5,6 +5,8 @@ pub type Word { pub readonly spelling: Text, pub readonly letters: List<u8> }
   claim @letters.size > 0
   claim is_prose(@spelling)
 
+pub type Phrase = List<Word> where it.size > 0
+
 // Whether a text has only letters, spaces and the punctuation of a sentence.
 pub spec fn is_prose(text: [u8]) -> Bool {
   every byte in text {

@@ -1,16 +1,17 @@
 // A sitting with the engraver: takes each line that the player types, and returns the reply.
-import ./command { Order, Phrase }
+import ./command { Order }
 import ./display
 import ./engraver { Proposal }
 import ./explanation
-import ./history { History }
+import ./history { History, Turn }
+import ./lists { Change, Lists }
 import ./plate { End, Plate, openings }
 import ./reading { read_words }
 import ./rim
 import ./search { Searcher }
 import ./turns
 import ./vocabulary { Vocabulary }
-import ./word { Word, is_prose, letters_in, spell, spelled }
+import ./word { Phrase, Word, is_prose, letters_in, spell, spelled }
 
 // He would rather not close an inscription until it has grown by this many letters.
 const worthy_letters = 26
@@ -18,10 +19,21 @@ const worthy_letters = 26
 // How many places he considers for the middle.
 const max_openings = 6
 
-pub type Workshop { searcher: Searcher, history: History, pub readonly is_open: Bool = true }
+pub type Workshop {
+  own: Vocabulary,  // His words before any are taught or banned.
+  seed: Int?,
+  history: History,
+  searcher: Searcher,
+  pub readonly is_open: Bool = true,
+}
 
-pub fn Workshop.new(take known: Vocabulary, seed: Int? = none) -> Workshop {
-  Workshop { searcher: Searcher(known, seed), history: History() }
+pub fn Workshop.new(take own: Vocabulary, seed: Int? = none) -> Workshop {
+  history = History()
+  Workshop { searcher: searcher_for(own, seed, history.changes()), own, seed, history }
+}
+
+fn searcher_for(own: Vocabulary, seed: Int?, changes: [Change]) -> Searcher {
+  Searcher(Lists(own, changes).vocabulary(own), seed)
 }
 
 pub fn greeting() -> List<Text> {
@@ -38,8 +50,9 @@ pub fn Workshop.reply(edit self, line: [u8]) -> List<Text> {
   spec known = (old @searcher).known
   spec before = old @history
 
-  // He doesn't change, so to restore the history is to restore the game.
-  claim identical(@searcher, old @searcher)
+  // Nothing else changes him, so to restore the history is to restore the game.
+  claim identical(@own, old @own) and @seed == old @seed
+  claim if @history == before { identical(@searcher, old @searcher) }
 
   // Each line does what it asks for and no more, and one that can't be read changes nothing.
   claim if command.parse(line) returns typed {
@@ -49,14 +62,15 @@ pub fn Workshop.reply(edit self, line: [u8]) -> List<Text> {
       :order(:finish) => turns.after_finish(before, (old self).proposals(), @history)
       :order(:new) => turns.after_new(before, @history)
       :order(:undo) => turns.after_undo(before, @history)
-      :look | :order(:hint | :help | :quit) => @history == before
+      :change(_) => @history.current() == before.current()
+      :look | :show_lists | :order(:hint | :help | :quit) => @history == before
     }
   } else {
     @history == before
   }
 
   // Only an undo or a blank plate takes letters away, or moves the middle.
-  claim if @history.plates.size >= before.plates.size
+  claim if @history.turns.size >= before.turns.size
       and before.current() is some(was)
       and @history.current() is some(now) {
     now.keeps(was)
@@ -70,6 +84,8 @@ pub fn Workshop.reply(edit self, line: [u8]) -> List<Text> {
     :offer(words, end) => @offer(words, end) + command_reminder(words)
     :pick(number) => @pick(number)
     :look => @show()
+    :change(change) => @change_lists(change)
+    :show_lists => @show_lists()
     :order(:hint) => @hint()
     :order(:finish) => @finish()
     :order(:undo) => @undo()
@@ -168,7 +184,7 @@ fn Workshop.leave(edit self, plate: Plate, remark: Str) -> List<Text> {
   claim @history.follows(old @history) and @history.current() == plate
   claim shows(result, @history)
 
-  @history.record(plate)
+  @history.record(Turn { plate })
   var lines: List<Text> = [remark] + @show()
   if plate.is_closed() {
     for paragraph in explanation.explain(read_words(@searcher.known, plate.words)) {
@@ -182,13 +198,36 @@ fn Workshop.leave(edit self, plate: Plate, remark: Str) -> List<Text> {
 }
 
 fn Workshop.undo(edit self) -> List<Text> {
+  changed_lists = not @history.last().changes.is_empty()
   if not @history.undo() { return ["There is nothing to take back."] }
+  if changed_lists { @searcher = searcher_for(@own, @seed, @history.changes()) }
   ["He burnishes the last turn away."] + @show()
 }
 
 fn Workshop.start_again(edit self) -> List<Text> {
-  if @history.current() is not none { @history.record(none) }
+  if @history.current() is not none { @history.record(Turn { plate: none }) }
   @show()
+}
+
+fn Workshop.lists(self) -> Lists { Lists(@own, @history.changes()) }
+
+fn Workshop.change_lists(edit self, change: Change) -> List<Text> {
+  var revised = @lists()
+  count = revised.apply(@own, change)
+  if count == 0 { return ["That changes nothing."] }
+  @history.record(Turn { plate: @history.current(), changes: [change] })
+  @searcher = searcher_for(@own, @seed, @history.changes())
+  verb = if change is :teach(_) { "learns" } else { "gives up" }
+  ["He {verb} {count.with_noun("word", "words")}."] + @show()
+}
+
+fn Workshop.show_lists(self) -> List<Text> {
+  now = @lists()
+  [listed("Taught", now.taught_words()), listed("Banned", now.banned_words())]
+}
+
+fn listed(heading: Str, words: [Word]) -> Text {
+  "{heading} ({words.size}):" + words.map(word => " {word.spelling}").join(",")
 }
 
 fn Workshop.proposals(self) -> List<Proposal> {
@@ -198,9 +237,9 @@ fn Workshop.proposals(self) -> List<Proposal> {
 
 // How many more letters he'd like on this plate. He counts from when it was last blank or closed.
 fn Workshop.wanted_letters(self, plate: Plate) -> Int {
-  settled = @history.plates.last_where(past => past?.overhang() is none)
+  settled = @history.turns.last_where(turn => turn.plate?.overhang() is none)
     else panic("the first plate is blank")
-  settled_letters = if settled is some(past) { spell(past.words).size } else { 0 }
+  settled_letters = if settled.plate is some(past) { spell(past.words).size } else { 0 }
   settled_letters + worthy_letters - spell(plate.words).size
 }
 
@@ -278,6 +317,10 @@ fn help() -> List<Text> {
     "  NUMBER        take one of his proposals",
     "  /left WORDS   offer words for the left end",
     "  /right WORDS  offer words for the right end",
+    "  /teach WORDS  teach him words, or lift your ban on them",
+    "  /ban WORDS    ban words of his own, or have him forget taught ones",
+    "  /nonames      ban every word that he knows only as a person's name",
+    "  /words        list the words that you have taught and banned",
   ]
   for order in Order.all { lines.push("  /{order.name.pad_end(12)} {order.summary}") }
   lines + ["[Brackets] hold the hanging letters, and (a) or | marks the middle."]

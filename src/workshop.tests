@@ -85,3 +85,36 @@ test "he doesn't put the middle at a dead end when an ending is only far off" {
 
   expect reply.contains("The inscription is closed.")
 }
+
+test "a change to the lists is one turn, which cuts nothing" {
+  var bench = panama_bench()
+  _ = bench.say("canal")
+  view = bench.say("")
+  expect bench.say("/ban MAN men") == """
+    He gives up 1 word.
+
+        [P]lan. A (c)anal ...
+
+    Hanging on the left: P. The right end wants P-
+    He has no word for it.
+    """
+  expect bench.say("/teach a") == "That changes nothing."
+  expect bench.say("/undo") == "He burnishes the last turn away.\n{view}"
+  expect bench.say("/words") == "Taught (0):\nBanned (0):"
+}
+
+test "a new plate keeps the lists, and the player may cut a banned word" {
+  var bench = panama_bench()
+  _ = bench.say("canal")
+  expect bench.say("/teach zebu, Crete").starts_with("He learns 2 words.\n")
+  expect bench.say("/ban panama").starts_with("He gives up 1 word.\n")
+  expect bench.say("panama").starts_with("He answers on the left: \"a man a\".")
+  _ = bench.say("/new")
+  expect bench.say("/words") == "Taught (2): Crete, zebu\nBanned (1): Panama"
+}
+
+test "the name of a list command is an ordinary offer, as it was before there were lists" {
+  for word in ["words", "teach", "ban", "nonames", "keep"] {
+    expect panama_bench().reply(word).last() == "He has no word for it."
+  }
+}
