@@ -39,21 +39,39 @@ type Play =
   | undo
   | new
 
-// What the player has seen. A blank plate has no board, and `view` is the reply to an empty line.
-data Turn { board: Board?, view: List<Text> }
+// A word to teach or to ban. Any but a fresh one is shouted, so it's seldom as he spells it.
+type Target = fresh(Draft) | own(u8) | taught(u8) | banned(u8) | proposed
 
-type Game { bench: Workshop, known: List<Text>, turns: List<Turn> }
+type ListPlay = teach(Target, Target?) | ban(Target, Target?) | no_names | undo
+
+// What the player has seen. A blank plate has no board, and `view` is the reply to an empty line.
+data Turn { board: Board?, view: List<Text>, taught: List<Text> = [], banned: List<Text> = [] }
+
+// `own` has his words as they were listed, so it may have one twice.
+type Game { bench: Workshop, own: List<Text>, turns: List<Turn> }
 
 // The words are of several classes, so that inscriptions get every kind of punctuation.
 fn Game.new(words: [Text], seed: Int) -> Game {
-  classes = ["name", "plural", "plain_transitive", "copula", "article"]
+  classes = ["name person", "plural", "plain_transitive", "copula", "article"]
   listing = List.filled_by(words.size, at => "{classes[at % classes.size]}: {words[at]}")
   var bench = Workshop(Vocabulary.parse(listing.join("\n")), seed)
   blank = Turn { board: none, view: bench.reply("") }
-  Game { bench, known: words.map(word => word.lower_ascii()), turns: [blank] }
+  Game { bench, own: words, turns: [blank] }
 }
 
 fn Game.now(self) -> Turn { @turns[@turns.size - 1] }
+
+// The words that he has now, in lower case.
+fn Game.known(self) -> List<Text> {
+  turn = @now()
+  (@own + turn.taught)
+    .map(word => word.lower_ascii())
+    .filter(word => not is_among(word, turn.banned))
+}
+
+fn is_among(word: Str, words: [Text]) -> Bool {
+  words.any(other => other.equals_no_case_ascii(word))
+}
 
 fn Game.play(edit self, play: Play, alphabet: Alphabet) {
   match play {
@@ -73,12 +91,87 @@ fn Game.play(edit self, play: Play, alphabet: Alphabet) {
     :undo => @undo()
     :new => {
       expect @bench.reply("/new") == @turns[0].view
-      if @now().board is not none { @turns.push(@turns[0]) }
+      if @now().board is not none {
+        @turns.push(Turn { ..@now(), board: none, view: @turns[0].view })
+      }
     }
   }
 
   // Only the turns that the model has recorded have changed anything.
+  @check_unchanged()
+}
+
+fn Game.check_unchanged(edit self) {
   expect @bench.reply("") == @now().view
+  expect @bench.reply("/words")
+    == [list_line("Taught", @now().taught), list_line("Banned", @now().banned)]
+}
+
+fn list_line(heading: Str, words: [Text]) -> Text {
+  "{heading} ({words.size}): {words.sorted_by(word => word.lower_ascii()).join(", ")}".trim_end()
+}
+
+fn Game.spelling(self, target: Target, alphabet: Alphabet) -> Text {
+  turn = @now()
+  word = match target {
+    :fresh(draft) => return draft.spelling(alphabet)
+    :own(at) => @own[Int(at) % @own.size]
+    :taught(at) if turn.taught.size > 0 => turn.taught[Int(at) % turn.taught.size]
+    :banned(at) if turn.banned.size > 0 => turn.banned[Int(at) % turn.banned.size]
+    else => numbered(turn.view).first().map(listed_word) else @own[0]
+  }
+
+  word.upper_ascii()
+}
+
+fn Game.play_lists(edit self, play: ListPlay, alphabet: Alphabet) {
+  match play {
+    :teach(one, two) | :ban(one, two) => {
+      words = [some(one), two].filter_map(target => target.map(it => @spelling(it, alphabet)))
+      teaches = play is :teach(_, _)
+      @change("{if teaches { "/teach" } else { "/ban" }} {words.join(", ")}", words, teaches)
+    }
+    // Only the first word is listed as a name.
+    :no_names =>
+      @change("/nonames", copy @own[..if is_among(@own[0], @own[1..]) { 0 } else { 1 }], false)
+    :undo => @undo()
+  }
+
+  @check_unchanged()
+}
+
+fn Game.change(edit self, line: Str, words: [Text], teaches: Bool) {
+  var turn = @now(), changed = Set<Text>()
+  for word in words {
+    before = turn
+    his = @own.first_where(other => other.equals_no_case_ascii(word))
+    if teaches {
+      turn.banned.retain(other => not other.equals_no_case_ascii(word))
+      if his is none and not is_among(word, turn.taught) { turn.taught.push(word) }
+    } else {
+      turn.taught.retain(other => not other.equals_no_case_ascii(word))
+      if his is some(spelling) { turn.banned.push_unique(spelling) }
+    }
+
+    if turn != before { changed.add(word.lower_ascii()) }
+  }
+
+  reply = @bench.reply(line)
+  if changed.is_empty() {
+    expect reply == ["That changes nothing."]
+    return
+  }
+
+  turn.view = @bench.reply("")
+  count = if changed.size == 1 { "1 word" } else { "{changed.size} words" }
+  expect reply == ["He {if teaches { "learns" } else { "gives up" }} {count}."] + turn.view
+  @turns.push(turn)
+  if turn.board is some(board) {
+    check_view(turn.view, board)
+    check_proposals(turn.view, board, @known())
+  } else {
+    expect turn.view == @turns[0].view
+  }
 }
 
 fn Game.offer(edit self, spellings: [Text], asked: Side?) {
@@ -130,15 +223,15 @@ fn Game.take_turn(edit self, reply: [Text], placed: Board, players_side: Side) {
     expect reply[0] == "Your word closes it."
   } else if placed.long_side() != players_side {
     expect reply[0] == "Letters still hang at his end, so he waits for you."
-  } else if not placed.closes_within(@known, 8) {
+  } else if not placed.closes_within(@known(), 8) {
     expect reply[0].starts_with("He sees no ending from here")
   } else {
     (side, words) = announced(reply[0]) else panic("he doesn't answer")
     expect side != players_side
     for word in if side == :left { words.reversed() } else { words } {
-      expect board.long_side() == players_side and @known.has(word)
+      expect board.long_side() == players_side and @known().has(word)
       board = board.then(word)
-      expect board.is_safe(@known)
+      expect board.is_safe(@known())
     }
 
     expect board.long_side() != players_side
@@ -162,7 +255,7 @@ fn Game.hint(edit self) {
     expect line.starts_with("  {at + 1}. ") and listed_word(line) == listed_word(promised[at])
     ending = Board.printed(description(line))
     with_word = board.then(listed_word(line))
-    check_ending(ending, with_word, @known)
+    check_ending(ending, with_word, @known())
     expect ending.words.size == with_word.words.size + words_to_go(promised[at])
   }
 }
@@ -173,9 +266,9 @@ fn Game.finish(edit self) {
   before = @now().board
   if before?.long_side() is none {
     expect reply == ["No letters are hanging."]
-  } else if before is some(board) and board.closes_within(@known, 8) {
+  } else if before is some(board) and board.closes_within(@known(), 8) {
     ending = printed_board(reply)
-    check_ending(ending, board, @known)
+    check_ending(ending, board, @known())
     expect inscription(reply).trim() == description(hint[1])
     @record(reply, ending)
   } else {
@@ -197,8 +290,8 @@ fn Game.record(edit self, reply: [Text], board: Board) {
   view = @bench.reply("")
   expect reply[1..].first_items(view.size) == view
   check_view(view, board)
-  check_proposals(view, board, @known)
-  @turns.push(Turn { board, view })
+  check_proposals(view, board, @known())
+  @turns.push(Turn { ..@now(), board, view })
 }
 
 fn check_view(view: [Text], board: Board) {
@@ -228,8 +321,8 @@ fn check_view(view: [Text], board: Board) {
   )
 }
 
-// He proposes the words with an ending in sight, or else those with one further off, and says what
-// each leaves.
+// He proposes up to five of the words with an ending in sight, or else those with one further off,
+// and says what each leaves.
 fn check_proposals(view: [Text], board: Board, known: [Text]) {
   lines = numbered(view)
   if board.long_side() is none {
@@ -239,8 +332,9 @@ fn check_proposals(view: [Text], board: Board, known: [Text]) {
 
   ending = known.filter(word => board.then(word).closes_within(known, 7))
   far = known.filter(word => board.then(word).can_close(known))
-  expect lines.map(listed_word).sorted()
-    == Set.of(if ending.is_empty() { far } else { ending }).keys().sorted()
+  allowed = Set.of(if ending.is_empty() { far } else { ending })
+  proposed = Set.of(lines.map(listed_word))
+  expect allowed.has_all(proposed) and lines.size == proposed.size == min(allowed.size, 5)
   expect view.has(if lines.is_empty() { "He has no word for it." } else { "He proposes:" })
   for at, line in lines {
     expect line.starts_with("  {at + 1}. ")
@@ -325,4 +419,21 @@ test "every reply in a game agrees with the model" (
 
   // Taking back every turn shows that no hidden one was recorded.
   for _ in 0..game.turns.size { game.undo() }
+}
+
+test "every reply agrees with the model while words are taught and banned" (
+  alphabet: Alphabet,
+  listed: [Draft; 4],
+  seed: u8,
+  opening: Draft,
+  plays: [(ListPlay, Play); 8],
+) {
+  var game = Game(listed.map(draft => draft.spelling(alphabet)), seed)
+  game.play(:word(opening, none), alphabet)
+  for (list_play, play) in plays {
+    game.play_lists(list_play, alphabet)
+    game.play(play, alphabet)
+  }
+
+  for _ in 0..game.turns.size { game.play(:undo, alphabet) }
 }
