@@ -11,6 +11,7 @@ pub type Command =
   | look
   | change(Change)
   | show_lists
+  | keep(file_name: Text)
 
 // The commands of the game itself that take nothing. Each is typed as a slash and its name.
 pub table Order | summary: Str {
@@ -40,6 +41,7 @@ pub fn parse(line: [u8]) -> Command {
     "ban" => :change(:ban(parse_phrase(rest)))
     "nonames" if rest.is_empty() => :change(:no_names)
     "words" if rest.is_empty() => :show_lists
+    "keep" => :keep(unicode.trim(rest))
     else => :order(Order.from_name(command.lower_ascii()) else fail Mistake.unknown_command)
   }
 }

@@ -11,6 +11,7 @@ expect parse("/Teach rete, O’er") == :change(:teach(phrase("rete O'er")))
 expect parse("/ban\tReg") == :change(:ban(phrase("Reg")))
 expect parse("/nonames ") == :change(:no_names)
 expect parse("/WORDS") == :show_lists
+expect parse("/Keep  ../My café 2.txt ") == :keep("../My café 2.txt")
 
 expect parse("café") fails :not_letters
 expect parse("r2d2") fails :not_letters

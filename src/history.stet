@@ -8,7 +8,9 @@ pub data Turn { plate: Plate?, changes: List<Change> = [] }
 // The first is how the sitting began, and the last has the plate that's on the bench.
 pub type History { pub readonly turns: List<Turn> } where turns.size > 0
 
-pub fn History.new() -> History { History { turns: [Turn { plate: none }] } }
+pub fn History.new(changes: [Change]) -> History {
+  History { turns: [Turn { plate: none, changes }] }
+}
 
 pub fn History.last(self) -> read Turn { @turns[@turns.size - 1] }
 

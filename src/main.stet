@@ -3,16 +3,18 @@ import cli
 import io
 import unicode/wrapping
 import ./vocabulary
+import ./word_file
 import ./workshop { Workshop }
 
 const line_width = 78.0
 
 // Build a palindrome outward from its middle with an engraver. Type /help once it has started.
 data Options {
-  seed: Int?,  // the same seed and the same words give the same game
+  seed: Int?,        // the same seed and the same words give the same game
+  words: cli.File?,  // start with the taught and banned words that this file gives
 }
 
-Options is cli.Cli { seed as "--seed N" }
+Options is cli.Cli { seed as "--seed N", words as "--words FILE" }
 
 // Prose is wrapped. An indented line is already laid out, so it's printed whole.
 fn print(lines: [Text]) {
@@ -30,7 +32,17 @@ fn print(lines: [Text]) {
 fn main() -> u8 {
   options = cli.read<Options>("inscription") catch e { return cli.report(e) }
   seed = options.seed else Random.below(1 << 32)
-  var bench = Workshop(vocabulary.standard(), seed), input = io.stdin()
+  var given = word_file.Contents {}
+  if options.words is some(file) {
+    given = word_file.load(file.path()) catch e { return io.report(1, "inscription: {e}") }
+    if given.skipped_lines > 0 {
+      io.print_error(
+        "inscription: {file}: skipped {given.skipped_lines.with_noun("line", "lines")}"
+      )
+    }
+  }
+
+  var bench = Workshop(vocabulary.standard(), seed, given.changes), input = io.stdin()
   print(workshop.greeting())
   while bench.is_open {
     line = (input.read_line() catch e { return io.report(1, "inscription: {e}") }) else break

@@ -1,5 +1,5 @@
 // These tests run the real main on a simulated machine.
-import server/scenarios { run_command }
+import server/scenarios { CommandResult, read_file, run_command }
 
 // What the program prints for these lines.
 fn play(input: Str, seed: Int = 1) -> Text {
@@ -291,4 +291,68 @@ test "/nonames leaves taught words, and what changes nothing isn't a turn" with 
   expect play(
     "/teach Crete\n/nonames\n/nonames\n/ban Reg quokka\n/teach crete star\n/teach zebu r2d2\n/ban\nriver\n/undo\n/undo\n/words\n"
   ) == sitting(replies)
+}
+
+test "a file gives the first lists, and /keep writes one that gives them back" with scenarios {
+  mine = "rete\ncafé\n\n/teach Crete quokka\n/ban reg NITA rat well quokka\n/finish\nReg\n"
+  input = "/words\n/undo\n/teach zebu\n/ban crete\n/keep nowhere/kept.txt\n/keep\n/keep kept.txt\n"
+    + "/undo\n/words\n"
+  replies = """
+    Taught (2): Crete, rete
+    Banned (3): Nita, rat, well
+
+    There is nothing to take back.
+
+    He learns 1 word.
+    The plate is blank. Offer any word.
+
+    He gives up 1 word.
+    The plate is blank. Offer any word.
+
+    He can't write that file.
+
+    He can't write that file.
+
+    The lists are kept.
+
+    He burnishes the last turn away.
+    The plate is blank. Offer any word.
+
+    Taught (3): Crete, rete, zebu
+    Banned (3): Nita, rat, well
+    """
+  scenarios.run(
+    main,
+    autostart: false,
+    files: [("mine.txt", mine), ("kept.txt", "stale\n")],
+    () => {
+      expect run_command("--seed 1 --words mine.txt", input: input) == CommandResult {
+        stdout: sitting(replies),
+        stderr: "inscription: mine.txt: skipped 2 lines\n",
+      }
+
+      expect read_file("mine.txt") == mine
+      expect run_command("--seed 1 --words kept.txt", input: "/words\n")
+        == CommandResult { stdout: sitting("Taught (2): rete, zebu\nBanned (3): Nita, rat, well") }
+    },
+  )
+}
+
+test "a file may have a byte-order mark, CR LF and no last newline" with scenarios {
+  scenarios.run(main, autostart: false, files: [("w", "\u{feff}zebu\r\n\r\n/ban rat")], () => {
+    expect run_command("--words w", input: "/words")
+      == CommandResult { stdout: sitting("Taught (1): zebu\nBanned (1): rat") }
+  })
+}
+
+test "a file that can't be read is named, and nothing else is printed" with scenarios {
+  scenarios.run(main, autostart: false, files: [("folder/w", "")], () => {
+    expect run_command("--words absent.txt", input: "wolf\n") == CommandResult {
+      exit_code: 1,
+      stderr: "inscription: \"absent.txt\": no such file or folder\n",
+    }
+
+    expect run_command("--words folder", input: "wolf\n")
+      == CommandResult { exit_code: 1, stderr: "inscription: \"folder\": it's a folder\n" }
+  })
 }

@@ -12,6 +12,7 @@ import ./search { Searcher }
 import ./turns
 import ./vocabulary { Vocabulary }
 import ./word { Phrase, Word, is_prose, letters_in, spell, spelled }
+import ./word_file
 
 // He would rather not close an inscription until it has grown by this many letters.
 const worthy_letters = 26
@@ -27,8 +28,9 @@ pub type Workshop {
   pub readonly is_open: Bool = true,
 }
 
-pub fn Workshop.new(take own: Vocabulary, seed: Int? = none) -> Workshop {
-  history = History()
+// The sitting starts with the lists that `changes` make, and no undo takes those back.
+pub fn Workshop.new(take own: Vocabulary, seed: Int? = none, changes: [Change] = []) -> Workshop {
+  history = History(changes)
   Workshop { searcher: searcher_for(own, seed, history.changes()), own, seed, history }
 }
 
@@ -63,7 +65,7 @@ pub fn Workshop.reply(edit self, line: [u8]) -> List<Text> {
       :order(:new) => turns.after_new(before, @history)
       :order(:undo) => turns.after_undo(before, @history)
       :change(_) => @history.current() == before.current()
-      :look | :show_lists | :order(:hint | :help | :quit) => @history == before
+      :look | :show_lists | :keep(_) | :order(:hint | :help | :quit) => @history == before
     }
   } else {
     @history == before
@@ -86,6 +88,7 @@ pub fn Workshop.reply(edit self, line: [u8]) -> List<Text> {
     :look => @show()
     :change(change) => @change_lists(change)
     :show_lists => @show_lists()
+    :keep(file_name) => @keep(file_name)
     :order(:hint) => @hint()
     :order(:finish) => @finish()
     :order(:undo) => @undo()
@@ -230,6 +233,11 @@ fn listed(heading: Str, words: [Word]) -> Text {
   "{heading} ({words.size}):" + words.map(word => " {word.spelling}").join(",")
 }
 
+fn Workshop.keep(self, file_name: Str) -> List<Text> {
+  word_file.save(file_name, @lists()) catch _ { return ["He can't write that file."] }
+  ["The lists are kept."]
+}
+
 fn Workshop.proposals(self) -> List<Proposal> {
   plate = @history.current() else return []
   engraver.propose(@searcher, plate, @wanted_letters(plate))
@@ -321,6 +329,7 @@ fn help() -> List<Text> {
     "  /ban WORDS    ban words of his own, or have him forget taught ones",
     "  /nonames      ban every word that he knows only as a person's name",
     "  /words        list the words that you have taught and banned",
+    "  /keep FILE    save those lists, to start with them next time by --words FILE",
   ]
   for order in Order.all { lines.push("  /{order.name.pad_end(12)} {order.summary}") }
   lines + ["[Brackets] hold the hanging letters, and (a) or | marks the middle."]

@@ -1,3 +1,5 @@
+import system { FakeDisk }
+
 fn Workshop.say(edit self, line: Str) -> Text { @reply(line).join("\n") }
 
 test "the hanging letters follow each word and each undo" {
@@ -116,5 +118,23 @@ test "a new plate keeps the lists, and the player may cut a banned word" {
 test "the name of a list command is an ordinary offer, as it was before there were lists" {
   for word in ["words", "teach", "ban", "nonames", "keep"] {
     expect panama_bench().reply(word).last() == "He has no word for it."
+  }
+}
+
+test "whichever write fails, /keep leaves the old file or the whole new one"
+    with Fs, Disk, FileInfo, FileControl = FakeDisk.new() {
+  var bench = panama_bench()
+  _ = bench.say("/teach zebu")
+  _ = bench.say("/ban PANAMA")
+  Fs.files["kept"] = copy "stale".bytes
+  match each("disk", "power") {
+    "disk" => Fs.failing_changes = [each(0..10)]
+    else => Disk.power_loss_after = each(0..10)
+  }
+
+  reply = bench.say("/keep kept")
+  Disk.restart(each(0..4))
+  if Fs.files["kept"] != "/teach zebu\n/ban Panama\n".bytes {
+    expect Fs.files["kept"] == "stale".bytes and reply == "He can't write that file."
   }
 }
