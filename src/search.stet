@@ -11,6 +11,14 @@ import ./word { Word }
 
 const beam_width = 24
 
+// Taught words multiply both the first words and the ways on from each. So once he has been taught
+// any, he follows up the most promising first words, and stops after trying this many moves. His
+// own words take at most about 2,400,000.
+const max_effort_once_taught = 3_000_000
+
+// Whatever the effort, he finds this many endings if there are that many, to fill his proposals.
+const min_endings = 5
+
 // These are on the scale of the grammar's costs.
 const word_cost = 1
 const whim_cost = 1
@@ -27,13 +35,16 @@ pub type Searcher {
   index: Index,
   steps: List<List<Step>>,
   whims: List<Int>,
+  max_effort: Int?,
 }
 
 // A seed gives him a slight distaste for some words, so that sittings differ.
 pub fn Searcher.new(take known: Vocabulary, seed: Int? = none) -> Searcher {
   whims = seed.map(number => draw_whims(known, number)) else List.filled(known.entries.size, 0)
   steps = known.entries.map(entry => grammar.steps(entry.senses))
-  Searcher { index: Index(known), steps, whims, known }
+  is_taught = known.entries.any(entry => entry.listed_at is none)
+  max_effort: Int? = if is_taught { max_effort_once_taught } else { none }
+  Searcher { index: Index(known), steps, whims, max_effort, known }
 }
 
 // Each word has the same chance of a whim, and keeps it whatever else is taught or banned.
@@ -52,8 +63,8 @@ fn draw_whims(known: Vocabulary, seed: Int) -> List<Int> {
   })
 }
 
-// A line for each word that can lead to an ending, cheapest first. An ending costs more for each
-// letter by which it adds fewer than `wanted_letters`.
+// A line for each word that can lead to an ending, as far as his effort goes, cheapest first. An
+// ending costs more for each letter by which it adds fewer than `wanted_letters`.
 pub fn Searcher.lines(self, plate: Plate, wanted_letters: Int) -> List<Line> {
   claim every line in result {
     every word in line.words { @known.has(word) }
@@ -71,8 +82,18 @@ pub fn Searcher.lines(self, plate: Plate, wanted_letters: Int) -> List<Line> {
 
   spans = grammar.spans(plate.words.map(word => grammar.steps(@known.senses(word))))
   starts = spans.map(span => Path { span })
-  lines = search.places[origin].moves.map(first => search.best_line(starts, first))
-  lines.sorted_by(line => (line.cost is none, line.cost else 0))
+  firsts = search.places[origin].moves
+  promises = firsts.map(first => search.first_promise(starts, first))
+  var found = List<(Line, Size)>(), endings = 0, effort = 0
+  for at in List.filled_by(firsts.size, at => at).sorted_by(at => promises[at]) {
+    is_spent = endings >= min_endings and @max_effort is some(most) and effort > most
+    if is_spent and firsts[at].to != closed { continue }
+    line = search.best_line(starts, firsts[at], edit effort)
+    if line.cost is not none { endings += 1 }
+    found.push((line, at))
+  }
+
+  found.sorted_by(((line, at)) => (line.cost is none, line.cost else 0, at)).map(pair => pair.0)
 }
 
 type Search {
@@ -97,7 +118,21 @@ data Path {
 
 fn Search.word(self, word: Size) -> read Word { @searcher.known.entries[word].word }
 
-fn Search.best_line(self, starts: [Path], first: Move) -> Line {
+// A guess at what the best line that begins with this move will cost.
+fn Search.first_promise(self, starts: [Path], first: Move) -> Int {
+  var least = Int.max_value()
+  for start in starts {
+    moved = @moved(start, first)
+    for step in @searcher.steps[first.word] {
+      least = min(least, @promise(Path { ..moved, span: moved.span.extended(first.end, step) }))
+    }
+  }
+
+  least + max(@wanted_letters - @word(first.word).letters.size, 0)
+}
+
+// Adds to `effort` the number of later moves that it tries.
+fn Search.best_line(self, starts: [Path], first: Move, edit effort: Int) -> Line {
   claim every word in result.words { @searcher.known.has(word) }
 
   var beam = copy starts, best: Path? = none
@@ -107,6 +142,7 @@ fn Search.best_line(self, starts: [Path], first: Move) -> Line {
       if depth == 0 {
         @follow(path, first, edit reached, edit best)
       } else {
+        effort += @places[path.place].moves.size
         for move in @places[path.place].moves { @follow(path, move, edit reached, edit best) }
       }
     }

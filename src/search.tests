@@ -1,4 +1,4 @@
-import ./helpers { phrase, plate_of }
+import ./helpers { Tiny, phrase, plate_of, tiny_text }
 
 fn found(listing: Str, marked: Str, wanted_letters: Int = 0) -> List<Text> {
   Searcher(Vocabulary.parse(listing))
@@ -49,3 +49,22 @@ test "he has a distaste for a third of the taught words, as of his own" {
     expect Searcher(known, 1).whims.count(whim => whim > 0) * 100 / spellings.size is 31..=35
   }
 }
+
+fn is_closer(line: Line) -> Bool { line.words.size == 1 and line.cost is not none }
+
+test "with no effort to spare, he still has five endings and every word that closes" (
+  taught: [Tiny; 16],
+  first: Tiny,
+  wanted_letters: u8,
+) {
+  words = Set.of(taught.map(tiny_text)).keys()
+  searcher = Searcher(Vocabulary.parse("").revised(Set(), phrase(words.join(" "))))
+  plate = plate_of("[]{tiny_text(first)}")
+  all_lines = searcher.lines(plate, wanted_letters)
+  few_lines = Searcher { ..searcher, max_effort: 0 }.lines(plate, wanted_letters)
+  expect few_lines == all_lines.filter(line => few_lines.has(line))
+  expect few_lines.filter(is_closer) == all_lines.filter(is_closer)
+  expect few_lines == all_lines or few_lines.count(line => line.cost is not none) >= 5
+}
+
+expect Searcher(vocabulary.standard().revised(Set.of(["rat"]), [])).max_effort is none
