@@ -58,8 +58,9 @@ fn after(hanging: Overhang, word: [u8]) -> Overhang? {
 }
 
 // Whether any number of words can close an overhang. It goes along the letters once, so that a long
-// overhang isn't copied for each word that absorbs some of it.
-fn Index.can_close(self, from: Overhang) -> Bool {
+// overhang isn't copied for each word that absorbs some of it. If not, it adds all that it met to
+// `dead_ends`, so that no later call goes through them again.
+fn Index.can_close(self, from: Overhang, edit dead_ends: Set<Overhang>) -> Bool {
   var waiting: List<Overhang> = [from], seen = Set<Overhang>()
   while waiting.pop() is some(hanging) {
     end = hanging.end.opposite()
@@ -75,12 +76,13 @@ fn Index.can_close(self, from: Overhang) -> Bool {
           absorbed.add(at + letters.size)
         } else {
           next = Overhang { end, letters: letters[rest.size..] }
-          if seen.add(next) { waiting.push(next) }
+          if not dead_ends.has(next) and seen.add(next) { waiting.push(next) }
         }
       }
     }
   }
 
+  dead_ends.add_all(seen)
   false
 }
 
@@ -107,7 +109,6 @@ pub fn Index.explore(self, from: Overhang) -> List<Place> {
       for word in index.fitting(hanging.letters) {
         var to: Size = closed
         if after(hanging, index.letters[word]) is some(next) {
-          if at == origin and not @can_close(next) { continue }
           to = positions.get_or_insert(next, places.size)
           if to == places.size {
             places.push(Place {})
@@ -121,6 +122,13 @@ pub fn Index.explore(self, from: Overhang) -> List<Place> {
   }
 
   measure(edit places)
+  var dead_ends = Set<Overhang>()
+  places[origin].moves = places[origin].moves.filter(move => {
+    places[move.to].distance <= reach
+      or (after(from, @ends[Int(move.end)].letters[move.word]) is some(next)
+        and @can_close(next, edit dead_ends))
+  })
+
   places
 }
 

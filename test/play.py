@@ -114,5 +114,6 @@ def play_long_inputs():
     assert not check(done.stdout) and numbered(done.stdout)
 
 
-play_games()
-play_long_inputs()
+if __name__ == "__main__":
+    play_games()
+    play_long_inputs()

@@ -1,0 +1,91 @@
+#!/usr/bin/env python3
+"""Plays the built program with 10,000 taught words, and checks its replies and how long they take."""
+import itertools
+import os
+import random
+import re
+import resource
+import string
+import subprocess
+import sys
+
+sys.dont_write_bytecode = True
+from play import check, check_hint, inscription, numbered
+
+COMMAND = [os.environ["PROGRAM"], "--seed", "7"]
+SIZE = 10_000
+
+
+def run(lines, *options):
+    """Returns the replies to these lines, and the processor time that the whole run took."""
+    before = resource.getrusage(resource.RUSAGE_CHILDREN)
+    typed = "".join(f"/unknown\n{line}\n" for line in lines)
+    done = subprocess.run(COMMAND + list(options), input=typed, text=True, capture_output=True)
+    after = resource.getrusage(resource.RUSAGE_CHILDREN)
+    assert (done.returncode, done.stderr) == (0, ""), done.stderr
+    seconds = after.ru_utime + after.ru_stime - before.ru_utime - before.ru_stime
+    return done.stdout.split("There is no such command. /help lists them.\n\n")[1:], seconds
+
+
+def every_word(alphabet, size):
+    return ["".join(word) for word in itertools.product(alphabet, repeat=size)][:SIZE]
+
+
+def syllables():
+    rng, words = random.Random(1), {}
+    while len(words) < SIZE:
+        stem = [rng.choice("bdfgklmnprstv") + rng.choice("aeiou") for _ in range(rng.randint(1, 3))]
+        words["".join(stem) + rng.choice(["", "s", "n", "t"])] = True
+    return list(words)
+
+
+def teach(words):
+    with open("words.txt", "w") as file:
+        file.write("\n".join(words))
+    return "--words", "words.txt"
+
+
+def time_first_offers():
+    """A short first offer is the slowest turn, since he weighs each place for the middle."""
+    for words, offer in [
+        (syllables(), "as"),  # These are much like English.
+        (every_word("aeiostrnld", 4), "as"),  # These all fit each other.
+        ([f"q{word}q" for word in every_word(string.ascii_lowercase, 3)], "qz"),  # Dead ends.
+    ]:
+        [reply], seconds = run([offer], *teach(words))
+        check(reply)
+        assert seconds < 3, (words[:3], seconds)
+
+
+def ban_an_ending():
+    """Bans the later words of his endings, and checks that he finds other endings without them."""
+    options = teach(syllables())
+    [offer, hint], _ = run(["wolf", "/hint"], *options)
+    check_hint(hint, offer)
+
+    def words_in(text):
+        return set(re.findall(r"[a-z']+", re.sub(r"[\[\]()|]", "", text.lower())))
+
+    def counted_on(hint):
+        return words_in(" ".join(text for _, text in numbered(hint))) - words_in(inscription(offer))
+
+    # Only the proposed words fit at all, so he needs those.
+    banned = counted_on(hint) - {word.lower() for word, _ in numbered(hint)}
+    lines = ["wolf", "/ban " + " ".join(sorted(banned)), "/hint", "/undo", "/hint"]
+    [_, reply, new_hint, undone, old_hint], _ = run(lines, *options)
+    assert reply.startswith(f"He gives up {len(banned)} words.") and not check(reply), reply
+    check_hint(new_hint, reply)
+    assert numbered(new_hint) and not counted_on(new_hint) & banned, new_hint
+    assert numbered(undone) == numbered(offer) and old_hint == hint
+
+
+def keep_and_start_again():
+    lines = ["/nonames", "/keep kept words.txt", "/words", "wolf", "/hint"]
+    first, _ = run(lines, *teach(syllables()))
+    again, _ = run(lines[2:], "--words", "kept words.txt")
+    assert first[1] == "The lists are kept.\n\n" and first[2:] == again
+
+
+time_first_offers()
+ban_an_ending()
+keep_and_start_again()
