@@ -6,22 +6,29 @@ import ./vocabulary { Vocabulary }
 // How many words ahead the engraver looks.
 pub const reach = 8
 
-// The words as they run outward at one end.
+// The words that begin with some letters, and those of them that have no more.
+data Prefix { words: List<Size> = [], whole_words: List<Size> = [] }
+
+// The words as they run outward at one end. The prefixes are a tree with the empty one first, so
+// that a long word isn't stored again for each of its letters.
 type EndIndex {
   letters: List<List<u8>>,
-  by_prefix: Map<List<u8>, List<Size>>,
-  by_letters: Map<List<u8>, List<Size>>,
+  prefixes: List<Prefix>,
+  longer: Map<(Size, u8), Size>,  // From a prefix and the next letter.
 }
 
 fn EndIndex.new(known: Vocabulary, end: End) -> EndIndex {
-  var index = EndIndex { letters: [], by_prefix: Map(), by_letters: Map() }
+  var index = EndIndex { letters: [], prefixes: [Prefix {}], longer: Map() }
   for word, entry in known.entries {
     letters = end.outward(entry.word.letters)
-    for size in 1..=letters.size {
-      index.by_prefix.get_or_insert(letters[..size], []).push(word)
+    var at: Size = 0
+    for letter in letters {
+      at = index.longer.get_or_insert((at, letter), index.prefixes.size)
+      if at == index.prefixes.size { index.prefixes.push(Prefix {}) }
+      index.prefixes[at].words.push(word)
     }
 
-    index.by_letters.get_or_insert(letters, []).push(word)
+    index.prefixes[at].whole_words.push(word)
     index.letters.push(letters)
   }
 
@@ -30,13 +37,13 @@ fn EndIndex.new(known: Vocabulary, end: End) -> EndIndex {
 
 // The words that absorb some of these letters, and then those that absorb them all.
 fn EndIndex.fitting(self, hanging: [u8]) -> List<Size> {
-  var words = List<Size>()
-  for size in 1..hanging.size {
-    if not @by_prefix.has(hanging[..size]) { return words }
-    if @by_letters.get(hanging[..size]) is some(shorter) { words.extend(shorter) }
+  var words = List<Size>(), at: Size = 0
+  for letter in hanging {
+    words.extend(@prefixes[at].whole_words)
+    at = @longer.get((at, letter)) else return words
   }
 
-  if @by_prefix.get(hanging) is some(longer) { words.extend(longer) }
+  words.extend(@prefixes[at].words)
   words
 }
 

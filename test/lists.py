@@ -47,6 +47,9 @@ def teach(words):
 
 def time_first_offers():
     """A short first offer is the slowest turn, since he weighs each place for the middle."""
+    # The three seconds are for an optimized build, where this offer takes 3/8 of a second with no
+    # taught words. The build that scripts get is about three times as slow, so it's judged by that.
+    allowed_seconds = max(3, 8 * run(["as"])[1])
     for words, offer in [
         (syllables(), "as"),  # These are much like English.
         (every_word("aeiostrnld", 4), "as"),  # These all fit each other.
@@ -54,7 +57,7 @@ def time_first_offers():
     ]:
         [reply], seconds = run([offer], *teach(words))
         check(reply)
-        assert seconds < 3, (words[:3], seconds)
+        assert seconds < allowed_seconds, (words[:3], seconds)
 
 
 def ban_an_ending():
@@ -86,6 +89,13 @@ def keep_and_start_again():
     assert first[1] == "The lists are kept.\n\n" and first[2:] == again
 
 
+def teach_a_long_word():
+    word = "".join(random.Random(1).choices(string.ascii_lowercase, k=1_000_000))
+    [taught, offer], _ = run([f"/teach {word}", word[::-1]])
+    assert taught.startswith("He learns 1 word.") and "He answers" in offer and check(offer)
+
+
 time_first_offers()
 ban_an_ending()
 keep_and_start_again()
+teach_a_long_word()
