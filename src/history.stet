@@ -17,7 +17,13 @@ pub fn History.last(self) -> read Turn { @turns[@turns.size - 1] }
 pub fn History.current(self) -> read Plate? { @last().plate }
 
 // The changes that made the lists as they are now, in order.
-pub fn History.changes(self) -> List<Change> { @turns.flat_map(turn => turn.changes) }
+pub spec fn History.changes(self) -> [Change] { @turns.flat_map(turn => turn.changes) }
+
+pub fn History.list_changes(self) -> List<Change> {
+  claim result == @changes()
+
+  @turns.flat_map(turn => turn.changes)
+}
 
 // Whether this is `before` with exactly one more turn.
 pub spec fn History.follows(self, before: History) -> Bool {
@@ -26,6 +32,7 @@ pub spec fn History.follows(self, before: History) -> Bool {
 
 pub fn History.record(edit self, take turn: Turn) {
   claim @turns == old @turns + [old turn]
+  claim @changes() == (old self).changes() + (old turn).changes
 
   @turns.push(turn)
 }
@@ -34,6 +41,9 @@ pub fn History.record(edit self, take turn: Turn) {
 pub fn History.undo(edit self) -> Bool {
   claim result == ((old @turns).size > 1)
   claim @turns == if result { (old @turns)[..(old @turns).size - 1] } else { old @turns }
+  claim if result {
+    @changes() + (old self).last().changes == (old self).changes()
+  }
 
   if @turns.size == 1 { return false }
   @turns.truncate(@turns.size - 1)

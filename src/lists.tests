@@ -1,4 +1,5 @@
 import ./helpers { phrase }
+import ./senses { Sense }
 
 fn own() -> Vocabulary {
   Vocabulary.parse(

@@ -1,6 +1,7 @@
 // What each kind of line that the player types has to do to the history. These are only for claims.
 import ./engraver { Proposal, can_go_on }
 import ./history { History }
+import ./lists { Change, is_allowed }
 import ./plate { End, Plate }
 import ./vocabulary { Vocabulary }
 import ./word { Word }
@@ -91,6 +92,18 @@ pub spec fn after_finish(before: History, proposals: [Proposal], after: History)
 pub spec fn after_new(before: History, after: History) -> Bool {
   if before.current() is none { return after == before }
   after.follows(before) and after.current() is none
+}
+
+// A change is at most one turn, which leaves the plate alone. It's passed over only if it would
+// make no difference to the words that he may use.
+pub spec fn after_change(own: Vocabulary, before: History, change: Change, after: History) -> Bool {
+  if after == before {
+    return every key: Text {
+      is_allowed(own, before.changes() + [change], key) == is_allowed(own, before.changes(), key)
+    }
+  }
+
+  after.follows(before) and after.current() == before.current() and after.last().changes == [change]
 }
 
 // An undo takes back exactly one turn, if there is one.

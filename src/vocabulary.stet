@@ -9,6 +9,7 @@ pub type Vocabulary {
   pub readonly entries: List<Entry>,  // The words that he may use.
   by_key: Map<Text, Entry>,           // Those, and the banned ones, which he still reads.
 }
+  claim every entry in @entries { @by_key.has(entry.word.key()) }
 
 pub spec fn Vocabulary.has(self, word: Word) -> Bool {
   any entry in @entries { entry.word == word }
@@ -39,7 +40,14 @@ pub fn Vocabulary.parse(text: Str) -> Vocabulary {
   Vocabulary { entries: by_key.values(), by_key }
 }
 
+spec fn is_keyed(by_key: Map<Text, Entry>) -> Bool {
+  every key, entry in by_key { entry.word.key() == key }
+}
+
 fn learn(edit by_key: Map<Text, Entry>, spelling: Str, sense: Sense) {
+  proved require is_keyed(by_key)
+  claim is_keyed(by_key)
+
   word = Word.of(spelling) else panic("a word has more than letters")
   listed_at = by_key.size
   edit known = by_key.get_or_insert(word.key(), Entry { word, senses: [], listed_at }).senses
@@ -93,6 +101,10 @@ pub fn Vocabulary.find(self, key: Str) -> read Entry? { @by_key.get(key) }
 
 // His words without those that have these keys, and with the taught ones after them.
 pub fn Vocabulary.revised(self, banned: Set<Text>, taught: [Word]) -> Vocabulary {
+  claim every word: Word {
+    result.has(word) == ((@has(word) and not banned.has(word.key())) or taught.has(word))
+  }
+
   added = taught.map(word => Entry { word, senses: @senses(word) })
   var by_key = @by_key
   for entry in added { by_key[entry.word.key()] = entry }

@@ -4,7 +4,7 @@ import ./display
 import ./engraver { Proposal }
 import ./explanation
 import ./history { History, Turn }
-import ./lists { Change, Lists }
+import ./lists { Change, Lists, is_allowed }
 import ./plate { End, Plate, openings }
 import ./reading { read_words }
 import ./rim
@@ -27,15 +27,41 @@ pub type Workshop {
   searcher: Searcher,
   pub readonly is_open: Bool = true,
 }
+  // He is just as the history's changes make him, so an undo puts him back too.
+  claim identical(@searcher, searcher_for(@own, @seed, @history.changes()))
+
+  // All that he proposes or cuts is among these words, and none of them is banned or forgotten.
+  claim every entry in @searcher.known.entries {
+    is_allowed(@own, @history.changes(), entry.word.key())
+  }
 
 // The sitting starts with the lists that `changes` make, and no undo takes those back.
 pub fn Workshop.new(take own: Vocabulary, seed: Int? = none, changes: [Change] = []) -> Workshop {
   history = History(changes)
-  Workshop { searcher: searcher_for(own, seed, history.changes()), own, seed, history }
+  Workshop { searcher: searcher_for(own, seed, history.list_changes()), own, seed, history }
 }
 
 fn searcher_for(own: Vocabulary, seed: Int?, changes: [Change]) -> Searcher {
+  claim every entry in result.known.entries { is_allowed(own, changes, entry.word.key()) }
+
+  // He lacks no word that he may use, whether it's his own or taught.
+  claim every entry in own.entries {
+    if is_allowed(own, changes, entry.word.key()) { result.known.has(entry.word) }
+  }
+
+  claim every key: Text {
+    if own.find(key) is none and is_allowed(own, changes, key) {
+      any entry in result.known.entries { entry.word.key() == key }
+    }
+  }
+
   Searcher(Lists(own, changes).vocabulary(own), seed)
+}
+
+// An undo restores the history, and the same history gives the same proposals.
+pub proof fn proposals_follow_history(one: Workshop, other: Workshop) {
+  require identical(one.own, other.own), one.seed == other.seed, one.history == other.history
+  claim one.proposals() == other.proposals()
 }
 
 pub fn greeting() -> List<Text> {
@@ -64,11 +90,25 @@ pub fn Workshop.reply(edit self, line: [u8]) -> List<Text> {
       :order(:finish) => turns.after_finish(before, (old self).proposals(), @history)
       :order(:new) => turns.after_new(before, @history)
       :order(:undo) => turns.after_undo(before, @history)
-      :change(_) => @history.current() == before.current()
+      :change(change) => turns.after_change(@own, before, change, @history)
       :look | :show_lists | :keep(_) | :order(:hint | :help | :quit) => @history == before
     }
   } else {
     @history == before
+  }
+
+  // Only a change or an undo touches the lists.
+  claim if command.parse(line) returns typed {
+    typed is :change(_) | :order(:undo) or @history.changes() == before.changes()
+  }
+
+  // Once words have been banned, he has none of them, however they're capitalized.
+  claim if command.parse(line) returns typed {
+    if typed is :change(:ban(words)) {
+      every word in words {
+        every entry in @searcher.known.entries { entry.word.key() != word.key() }
+      }
+    }
   }
 
   // Only an undo or a blank plate takes letters away, or moves the middle.
@@ -103,6 +143,7 @@ pub fn Workshop.reply(edit self, line: [u8]) -> List<Text> {
 
 fn Workshop.offer(edit self, words: Phrase, chosen_end: End?) -> List<Text> {
   claim turns.after_offer(@searcher.known, old @history, words, chosen_end, @history)
+  claim @history.changes() == (old @history).changes()
   claim shows(result, @history)
 
   placings = placings(@history.current(), words, chosen_end)
@@ -142,6 +183,7 @@ fn placings(current: read Plate?, words: [Word], chosen_end: End?) -> List<Plate
 
 fn Workshop.pick(edit self, number: Int) -> List<Text> {
   claim turns.after_pick(@searcher.known, old @history, (old self).proposals(), number, @history)
+  claim @history.changes() == (old @history).changes()
   claim if @history != old @history { shows(result, @history) }
 
   proposals = @proposals()
@@ -153,6 +195,7 @@ fn Workshop.pick(edit self, number: Int) -> List<Text> {
 // Records the player's words together with his answer, so that one undo takes back both.
 fn Workshop.take_turn(edit self, plate: Plate, players_end: End?) -> List<Text> {
   claim @history.follows(old @history)
+  claim @history.changes() == (old @history).changes()
   claim @history.current() is some(last)
     and turns.is_answered(@searcher.known, plate, players_end, last)
   claim shows(result, @history)
@@ -173,6 +216,7 @@ fn Workshop.take_turn(edit self, plate: Plate, players_end: End?) -> List<Text> 
 
 fn Workshop.finish(edit self) -> List<Text> {
   claim turns.after_finish(old @history, (old self).proposals(), @history)
+  claim @history.changes() == (old @history).changes()
   claim if @history != old @history { shows(result, @history) }
 
   if @history.current()?.overhang() is none { return ["No letters are hanging."] }
@@ -185,6 +229,7 @@ fn Workshop.finish(edit self) -> List<Text> {
 // Ends a turn with this plate on the bench, and explains it if it's closed.
 fn Workshop.leave(edit self, plate: Plate, remark: Str) -> List<Text> {
   claim @history.follows(old @history) and @history.current() == plate
+  claim @history.changes() == (old @history).changes()
   claim shows(result, @history)
 
   @history.record(Turn { plate })
@@ -203,7 +248,10 @@ fn Workshop.leave(edit self, plate: Plate, remark: Str) -> List<Text> {
 fn Workshop.undo(edit self) -> List<Text> {
   changed_lists = not @history.last().changes.is_empty()
   if not @history.undo() { return ["There is nothing to take back."] }
-  if changed_lists { @searcher = searcher_for(@own, @seed, @history.changes()) }
+  if changed_lists {
+    @searcher = searcher_for(@own, @seed, @history.list_changes())
+  }
+
   ["He burnishes the last turn away."] + @show()
 }
 
@@ -212,14 +260,17 @@ fn Workshop.start_again(edit self) -> List<Text> {
   @show()
 }
 
-fn Workshop.lists(self) -> Lists { Lists(@own, @history.changes()) }
+fn Workshop.lists(self) -> Lists { Lists(@own, @history.list_changes()) }
 
 fn Workshop.change_lists(edit self, change: Change) -> List<Text> {
+  claim turns.after_change(@own, old @history, change, @history)
+  claim if @history != old @history { shows(result, @history) }
+
   var revised = @lists()
   count = revised.apply(@own, change)
   if count == 0 { return ["That changes nothing."] }
   @history.record(Turn { plate: @history.current(), changes: [change] })
-  @searcher = searcher_for(@own, @seed, @history.changes())
+  @searcher = searcher_for(@own, @seed, @history.list_changes())
   verb = if change is :teach(_) { "learns" } else { "gives up" }
   ["He {verb} {count.with_noun("word", "words")}."] + @show()
 }
