@@ -45,14 +45,7 @@ pub fn Lists.new(own: Vocabulary, changes: [Change]) -> Lists {
   claim every key: Text { result.allows(own, key) == is_allowed(own, changes, key) }
 
   var lists = Lists { taught: Map(), banned: Map() }
-  for at, change in changes {
-    invariant lists.suits(own)
-    invariant every key: Text {
-      lists.allows(own, key) == is_allowed(own, changes[..at], key)
-    }
-
-    _ = lists.apply(own, change)
-  }
+  for change in changes { _ = lists.apply(own, change) }
 
   lists
 }
