@@ -36,4 +36,4 @@ None.
 - `/keep` takes the rest of the line as the file's name, which may be any path. It replaces the file whole or not at all.
 - The lines of a `--words` file apply in order, and can't be undone. A line that isn't blank, bare words, `/teach`, `/ban` or `/nonames` is skipped whole and counted, as is one that an offer would complain of.
 - With both lists empty he plays as he did before there were lists. So a bare "words" or "nonames" is an offer, with no reminder of the command.
-- With 10,000 taught words, starting and each ordinary turn take under three seconds.
+- With 10,000 taught words, starting and each ordinary turn take under three seconds. To that end, once he has been taught any word, he follows up only the most promising words where very many fit. He still makes five proposals if he can, and one closes if any word would.

@@ -19,7 +19,26 @@ Type `wolf`:
 
 The bar marks the middle, and the brackets hold the hanging letters. Now type any word or phrase that ends in S, or the number of a proposal. `/hint` shows the endings that he has in mind, `/finish` has him cut one, `/undo` takes back a turn, and `/help` lists the rest. Without `--seed`, his taste varies from game to game.
 
-Many English words can't be spelled backward by others, such as "house". He says so, and you can go on by yourself or undo. His words are in src/vocabulary.txt.
+Many English words can't be spelled backward by others, such as "house". He says so, and you can go on by yourself or undo. His own words are in src/vocabulary.txt.
+
+## Choosing his words
+There are two lists: words that you have taught him, and words of his own that you have banned.
+
+| Type | To |
+|-|-|
+| `/teach WORDS` | teach him the words that he doesn't know, and lift the ban on any that are banned |
+| `/ban WORDS` | ban words of his own, and have him forget taught ones |
+| `/nonames` | ban every word of his own that he knows only as a person's name |
+| `/words` | see both lists |
+| `/keep FILE` | save both lists, replacing any old file whole or not at all |
+
+So after `Peter`, `/teach rete` gives him a word that closes it. Capitals don't tell words apart, but apostrophes do, and each form is its own word: banning "rat" leaves "rats". A change is one turn, which cuts nothing and which `/undo` takes back. `/new` keeps the lists. A banned word stays on the plate, and you may still cut one yourself.
+
+    tmp/main --words mine.txt
+
+That starts with the lists that a file gives, and `/undo` can't take those back. Its lines apply in order. Each is a `/teach`, `/ban` or `/nonames` command, or bare words to teach, so a file from `/keep` works, and so does a dictionary of one word to a line. Blank lines are ignored, and a warning says how many other lines were skipped. If the file can't be read, the program names it and exits with 1.
+
+With 10,000 taught words, the slowest turns that we found take one to two seconds. Where thousands of words fit, he follows up only the most promising, so he may miss the ending that reads best.
 
 ## What's proved
 **The plate**
@@ -29,13 +48,17 @@ Many English words can't be spelled backward by others, such as "house". He says
 
 **A turn** (src/turns.stet states these)
 - Words that fit, or the number of a proposal, make exactly one turn. It adds your words at your end, and nothing else but words from his vocabulary at the opposite end.
-- A refused word, a number with no proposal, a line that can't be read, an empty line, `/hint`, `/help` and `/quit` leave the plate and its history as they were.
-- `/undo` takes back exactly one turn, if there is one, and leaves the plate and its history as they were before that turn.
+- A refused word, a number with no proposal, a line that can't be read, an empty line, `/hint`, `/words`, `/keep`, `/help` and `/quit` leave the plate, the lists and their history as they were.
+- `/undo` takes back exactly one turn, if there is one, and leaves the plate, the lists and their history as they were before that turn. He then makes the same proposals.
 - `/finish` cuts the first ending that he has in mind, in one turn, or changes nothing if he has none. `/new` is one turn too, unless the plate is blank already.
 - Only `/undo` and `/new` take letters away or move the middle.
+- `/teach`, `/ban` and `/nonames` make at most one turn, and leave the plate as it was. One is passed over only if it would make no difference to the words that he may use. Only they and `/undo` change the lists.
+
+**The lists**
+- His vocabulary has just the words that he may use. The last change to name a word decides that, and if none has, he may use it if it's his own. So he has no banned or forgotten word, however it's capitalized, even after an undo.
 
 **The engraver**
-- Each word that he proposes or cuts is in his vocabulary, and goes at the end opposite the hanging letters. The plate that comes with it is the one before with just that word added.
+- Each word that he proposes, cuts or has in an ending is in his vocabulary as it is then, and goes at the end opposite the hanging letters. The plate that comes with it is the one before with just that word added.
 - An answer that he works out doesn't stop while letters still hang at the end that he's answering. That the turn cuts all of it is only tested.
 - He makes at most five proposals.
 
@@ -44,7 +67,7 @@ Many English words can't be spelled backward by others, such as "house". He says
 - The functions that spell out the hanging letters, the wanted letters and an ending's text give the right letters.
 
 ## Where the proofs stop
-- They start from the words or the command that a line was read as. Reading the line is only tested.
+- They start from the words or the command that a line was read as. Reading the line is only tested, and so are reading and writing a file of words.
 - They end at the lines of the reply. Wrapping and printing those is only tested, and so is every line but the inscription's own.
 - Most of them are about calls that return. It isn't proved that the program never panics, or that his search ends.
 - They limit what he may do. An engraver who never answered or proposed would meet them, so that he does is only tested.
@@ -56,12 +79,16 @@ Each word that the engraver proposes or cuts is first tried on the plate. The se
 - An ending is promised only if the plate that he tried it on is closed. Such a plate reads the same backward, and contains the one on the bench.
 
 ## What's only tested
-src/game.tests checks every reply of generated games against a plain model of the plate, with capitals and apostrophes among the words. test/play.py plays the built program, with its whole vocabulary. Between them they check:
+src/game.tests checks every reply of generated games against a plain model of the plate, with capitals and apostrophes among the words, and while words are taught and banned. test/play.py plays the built program with its whole vocabulary, and test/lists.py with 10,000 words more. Between them they check:
 - That the "Hanging" line names the right ends, the hanging letters and the wanted ones.
 - That a proposal leaves what it says, that its number cuts the word that was shown, and that the answer he announces is the one that he cut.
 - That each ending printed by `/hint` reads the same backward and contains the plate.
+- That a change counts the words that changed, and isn't a turn if none did, and that `/words` spells and orders them rightly.
+- That a first offer, which is the slowest kind of turn, is quick enough with 10,000 taught words.
 
 Other tests check:
+- That a kept file gives back the same lists, and that a failing disk or a power cut leaves the old file or the whole new one.
+- That a banned word is read as before, and a taught one as its spelling suggests.
 - That an offer has each word that was typed, in order, on generated phrases.
 - That every word he proposes can lead to an ending, however far off, so whoever takes one either closes the inscription or is offered another.
 - That he finds an ending whenever one is within eight words, and proposes a word that closes if any would. These are compared with trying every word, on small vocabularies.
