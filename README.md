@@ -38,7 +38,7 @@ So after `Peter`, `/teach rete` gives him a word that closes it. Capitals don't 
 
 That starts with the lists that a file gives, and `/undo` can't take those back. Its lines apply in order. Each is a `/teach`, `/ban` or `/nonames` command, or bare words to teach, so a file from `/keep` works, and so does a dictionary of one word to a line. Blank lines are ignored, and a warning says how many other lines were skipped. If the file can't be read, the program names it and exits with 1.
 
-With 10,000 taught words, the slowest turns that we found take one to two seconds. Where thousands of words fit, he follows up only the most promising, so he may miss the ending that reads best.
+With 10,000 taught words, the slowest turns that we found take about a second for English words, and 2.4 seconds for contrived ones. Where thousands of words fit, he follows up only the most promising, so he may miss the ending that reads best.
 
 ## What's proved
 **The plate**
