@@ -11,6 +11,8 @@ None.
 5. An undo puts the plate and the lists back exactly as they were before my last turn, and with them the same proposals.
 6. The engraver answers at the end opposite my word, and an ending that he promises really closes the inscription.
 7. He never proposes, cuts or counts on a banned or forgotten word, anywhere in an ending. "His vocabulary" in rule 3 is the words that he has now.
+8. No word of his own is proposed above a taught one. A taught word is one that `/words` lists as taught, so lifting a ban doesn't make one.
+9. A number means the same word in the proposals, in `/hint` and when I type it.
 
 ## Other rules
 - A word is of the letters A to Z, with any apostrophes inside it. Other punctuation separates words, and a digit or an accented letter is refused.
@@ -20,7 +22,10 @@ None.
 - A word continues an overhang only if his words can go on from there to an ending. So he has no word for OWS, though "O" would absorb one letter.
 - The engraver chooses where in the first offer the middle falls, and I can't. That decides whose end is whose, even after `/left` or `/right`. He considers the six places that leave the fewest letters hanging. A first offer that's a palindrome closes at once.
 - His answer is as many words as it takes to absorb the hanging letters. He cuts none unless he sees an ending.
-- He makes at most five proposals. If a word of his would close the inscription, one of them does. He proposes words whose ending is more than eight words off only if he has no others, and says that there's no ending in sight.
+- He makes at most five proposals: taught words with an ending in sight, then taught words whose ending is more than eight words off, then his own. Each kind is in his order of taste. A taught word that leads to no ending at all isn't proposed, by rule 3.
+- If some word would close the inscription and none of the first five does, the first that does takes fifth place.
+- He proposes words of his own whose ending is more than eight words off only if no word, taught or not, has one in sight. Of any word that far off, he says that there's no ending in sight.
+- `/hint` skips a proposal with no ending in sight, and its number. `/finish` cuts the first ending that `/hint` shows.
 - He would rather not close an inscription until it has 26 letters, or 26 more than when it last closed.
 - A closed inscription can be built on. He chooses the end, unless the player does.
 - He sets the capitals and punctuation by his own reading, and they may change as words are added. He guesses what an unknown word is from its shape, and takes a capitalized one for a name.
@@ -28,7 +33,7 @@ None.
 - `/finish` and `/new` are turns, and can be undone. An empty line shows the plate again. Nothing is saved but the lists, and those only by `/keep`.
 
 ## Rules of the taught and banned lists
-- `/teach` adds each word that he doesn't know, as first spelled, and lifts the ban on any that's banned. He guesses a taught word's grammar from that spelling, and has no preference for it or against it.
+- `/teach` adds each word that he doesn't know, as first spelled, and lifts the ban on any that's banned. He guesses a taught word's grammar from that spelling, and prefers it only as a proposal. His answers, his choice of the middle or of an end, and the later words of his endings have no preference for it or against it.
 - `/ban` bans each word of his own, forgets each taught one and passes over the rest. `/nonames` bans each word of his own that he knows only as a person's name.
 - Capitals don't tell words apart, but apostrophes do, and each form is its own word. In `/words`, an apostrophe sorts before any letter.
 - A change is one turn, which cuts nothing and leaves the middle where it is. One that changes no word isn't a turn, and nor are `/words` and `/keep`. `/new` keeps the lists.
@@ -36,4 +41,4 @@ None.
 - `/keep` takes the rest of the line as the file's name, which may be any path. It replaces the file whole or not at all.
 - The lines of a `--words` file apply in order, and can't be undone. A line that isn't blank, bare words, `/teach`, `/ban` or `/nonames` is skipped whole and counted, as is one that an offer would complain of.
 - With both lists empty he plays as he did before there were lists. So a bare "words" or "nonames" is an offer, with no reminder of the command.
-- With 10,000 taught words, starting and each ordinary turn take under three seconds. To that end, once he has been taught any word, he follows up only the most promising words where very many fit. He still makes five proposals if he can, and one closes if any word would.
+- With 10,000 taught words, starting and each ordinary turn take under three seconds. To that end, once he has been taught any word, he follows up only the most promising words where very many fit. He still makes five proposals if he can, and one closes if any word would. No taught word loses its place to one of his own that way.
