@@ -101,7 +101,7 @@ fn try_line(known: Vocabulary, from: Plate, line: Line) -> Proposal {
 }
 
 // The words that he cuts opposite the hanging letters, until he has absorbed them all. He cuts none
-// unless he sees an ending.
+// unless he sees an ending, and takes the one that reads best, whether its words are taught or not.
 pub fn answer(searcher: Searcher, plate: Plate, wanted_letters: Int) -> List<Cut> {
   claim may_cut_all(searcher.known, plate, result)
   claim every cut in result { plate.overhang() is some(hanging) and cut.end != hanging.end }
@@ -112,8 +112,8 @@ pub fn answer(searcher: Searcher, plate: Plate, wanted_letters: Int) -> List<Cut
   // He doesn't stop while letters still hang at the end that he's answering.
   claim if result.last() is some(last) { last.plate.overhang()?.end != plate.overhang()?.end }
 
-  proposals = propose(searcher, plate, wanted_letters)
-  best = proposals.first() else return []
+  lines = searcher.lines(plate, wanted_letters)
+  best = try_line(searcher.known, plate, lines.first() else return [])
   if not best.has_ending() { return [] }
   end = best.cuts[0].end
   cuts = best.cuts[..best.cuts.find_where(cut => cut.end != end) else best.cuts.size]

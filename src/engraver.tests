@@ -4,6 +4,11 @@ import ./plate { openings }
 
 fn searcher_of(words: Str) -> Searcher { Searcher(Vocabulary.parse("name: {words}")) }
 
+// His own words and the taught ones are all names, if the taught ones have capitals.
+fn searcher_taught(own: Str, taught: Str) -> Searcher {
+  Searcher(Vocabulary.parse("name: {own}").revised(Set(), helpers.phrase(taught)))
+}
+
 fn proposed(words: Str, marked: Str) -> List<Text> {
   propose(searcher_of(words), plate_of(marked), 0).map(proposal => proposal.cuts[0].word.spelling)
 }
@@ -134,5 +139,22 @@ test "he keeps to a way that has an ending, however far off it is" (
   expect not proposals.is_empty()
   for proposal in proposals {
     expect board.then(proposal.cuts[0].word.spelling).can_close(words)
+  }
+}
+
+test "he answers and chooses the middle as if the taught words were his own" (
+  listed: [Tiny; 4],
+  others: [Tiny; 4],
+  offer: [Tiny; 2],
+  wanted_letters: u8,
+) {
+  own = Set.of(listed.map(tiny_text))
+  taught = Set.of(others.map(tiny_text)).difference(own).keys().join(" ").upper_ascii()
+  pupil = searcher_taught(own.keys().join(" "), taught)
+  master = searcher_of("{own.keys().join(" ")} {taught}")
+  plates = openings(helpers.phrase(offer.map(tiny_text).join(" ")), 6)
+  expect choose(pupil, plates, wanted_letters) == choose(master, plates, wanted_letters)
+  for plate in plates {
+    expect answer(pupil, plate, wanted_letters) == answer(master, plate, wanted_letters)
   }
 }
