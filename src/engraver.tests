@@ -9,8 +9,9 @@ fn searcher_taught(own: Str, taught: Str) -> Searcher {
   Searcher(Vocabulary.parse("name: {own}").revised(Set(), helpers.phrase(taught)))
 }
 
-fn proposed(words: Str, marked: Str) -> List<Text> {
-  propose(searcher_of(words), plate_of(marked), 0).map(proposal => proposal.cuts[0].word.spelling)
+fn proposed(words: Str, marked: Str, taught: Str = "") -> List<Text> {
+  propose(searcher_taught(words, taught), plate_of(marked), 0)
+    .map(proposal => proposal.cuts[0].word.spelling)
 }
 
 fn answered(words: Str, marked: Str) -> List<Text> {
@@ -157,4 +158,43 @@ test "he answers and chooses the middle as if the taught words were his own" (
   for plate in plates {
     expect answer(pupil, plate, wanted_letters) == answer(master, plate, wanted_letters)
   }
+}
+
+expect proposed("star on", "[]rats", taught: "Nostar") == ["Nostar", "star"]
+
+// A taught word that leads nowhere is no more use than one of his own.
+expect proposed("star Ed", "[]rats", taught: "Lodestar") == ["star"]
+
+test "his own word that closes takes the fifth place from a taught one" {
+  expect proposed("star on ap am ah al", "[]rats", taught: "Nostar Pastar Mastar Hastar Lastar")
+    == ["Nostar", "Pastar", "Mastar", "Hastar", "star"]
+}
+
+// The taught words are those in capitals.
+fn is_shouted(words: [Word]) -> Bool { words[0].spelling == words[0].spelling.upper_ascii() }
+
+test "taught words go first, and every word keeps its order of taste and its ending" (
+  listed: [Tiny; 8],
+  others: [Tiny; 12],
+  first: Tiny,
+  wanted_letters: u8,
+) {
+  own = Set.of(listed.map(tiny_text))
+  taught = Set.of(others.map(tiny_text)).difference(own).keys().join(" ").upper_ascii()
+  plate = plate_of("[]{tiny_text(first)}")
+
+  // This is his taste if they're all his own.
+  lines = searcher_of("{own.keys().join(" ")} {taught}").lines(plate, wanted_letters)
+  near = lines.filter(line => line.cost is not none).map(line => line.words)
+  far = lines.filter(line => line.cost is none).map(line => line.words)
+  offered = if near.is_empty() { far } else { near }
+  ranked = offered.filter(is_shouted) + offered.filter(words => not is_shouted(words))
+  var expected = copy ranked.first_items(5)
+  if ranked.first_where(words => words.size == 1 and near.has(words)) is some(closer)
+      and not expected.has(closer) {
+    expected[4] = closer
+  }
+
+  proposals = propose(searcher_taught(own.keys().join(" "), taught), plate, wanted_letters)
+  expect proposals.map(proposal => proposal.cuts.map(cut => cut.word)) == expected
 }

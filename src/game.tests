@@ -168,7 +168,7 @@ fn Game.change(edit self, line: Str, words: [Text], teaches: Bool) {
   @turns.push(turn)
   if turn.board is some(board) {
     check_view(turn.view, board)
-    check_proposals(turn.view, board, @known())
+    check_proposals(turn.view, board, @known(), turn.taught)
   } else {
     expect turn.view == @turns[0].view
   }
@@ -290,7 +290,7 @@ fn Game.record(edit self, reply: [Text], board: Board) {
   view = @bench.reply("")
   expect reply[1..].first_items(view.size) == view
   check_view(view, board)
-  check_proposals(view, board, @known())
+  check_proposals(view, board, @known(), @now().taught)
   @turns.push(Turn { ..@now(), board, view })
 }
 
@@ -322,8 +322,8 @@ fn check_view(view: [Text], board: Board) {
 }
 
 // He proposes up to five of the words with an ending in sight, or else those with one further off,
-// and says what each leaves.
-fn check_proposals(view: [Text], board: Board, known: [Text]) {
+// and says what each leaves. The taught ones come first.
+fn check_proposals(view: [Text], board: Board, known: [Text], taught: [Text]) {
   lines = numbered(view)
   if board.long_side() is none {
     expect lines.is_empty()
@@ -335,6 +335,7 @@ fn check_proposals(view: [Text], board: Board, known: [Text]) {
   allowed = Set.of(if ending.is_empty() { far } else { ending })
   proposed = Set.of(lines.map(listed_word))
   expect allowed.has_all(proposed) and lines.size == proposed.size == min(allowed.size, 5)
+  check_order(lines.map(listed_word), allowed.keys(), board, word => not is_among(word, taught))
   expect view.has(if lines.is_empty() { "He has no word for it." } else { "He proposes:" })
   for at, line in lines {
     expect line.starts_with("  {at + 1}. ")
@@ -354,6 +355,21 @@ fn check_proposals(view: [Text], board: Board, known: [Text]) {
 
     expect description(line) == "leaves {next.unmatched()} on the {side.name}, {outlook}"
   }
+}
+
+// The places go to the allowed words of the lowest ranks, in order, except that the fifth goes to a
+// word that closes if none of the first four does.
+fn check_order(proposed: [Text], allowed: [Text], board: Board, rank: fn(Text) -> Bool) {
+  var ranks = allowed.map(rank).sorted()
+  ranks.truncate(5)
+  closers = allowed.filter(word => board.then(word).long_side() is none)
+  if closers.map(rank).min() is some(least)
+      and not proposed.first_items(4).any(word => closers.has(word)) {
+    expect closers.has(proposed[4])
+    ranks[4] = least
+  }
+
+  expect proposed.map(rank) == ranks
 }
 
 // An ending reads the same backward, and is the board with words of his around it.

@@ -70,39 +70,68 @@ pub fn Searcher.lines(self, plate: Plate, wanted_letters: Int) -> List<Line> {
     every word in line.words { @known.has(word) }
   }
 
-  hanging = plate.overhang() else return []
-  search = Search {
-    searcher: self,
-    places: @index.explore(hanging),
-    used: Set.of(plate.words.map(word => word.letters)),
-    leftmost: plate.words[0].letters,
-    rightmost: plate.words[plate.words.size - 1].letters,
-    wanted_letters,
+  search = Search.of(self, plate, wanted_letters) else return []
+  search.follow_up(search.places[origin].moves)
+}
+
+// Lines for the taught words, cheapest first, and then for his own. Each kind has its own effort,
+// so that neither crowds the other out. If there are plenty of taught words, his own are left out,
+// apart from those that close.
+pub fn Searcher.lines_taught_first(self, plate: Plate, wanted_letters: Int) -> List<Line> {
+  claim every line in result {
+    every word in line.words { @known.has(word) }
   }
 
-  spans = grammar.spans(plate.words.map(word => grammar.steps(@known.senses(word))))
-  starts = spans.map(span => Path { span })
+  search = Search.of(self, plate, wanted_letters) else return []
   firsts = search.places[origin].moves
-  promises = firsts.map(first => search.first_promise(starts, first))
-  var found = List<(Line, Size)>(), endings = 0, effort = 0
-  for at in List.filled_by(firsts.size, at => at).sorted_by(at => promises[at]) {
-    is_spent = endings >= min_endings and @max_effort is some(most) and effort > most
-    if is_spent and firsts[at].to != closed { continue }
-    line = search.best_line(starts, firsts[at], edit effort)
-    if line.cost is not none { endings += 1 }
-    found.push((line, at))
-  }
-
-  found.sorted_by(((line, at)) => (line.cost is none, line.cost else 0, at)).map(pair => pair.0)
+  taught = firsts.filter(first => @known.is_taught(search.word(first.word)))
+  var own = firsts.filter(first => not @known.is_taught(search.word(first.word)))
+  if taught.size >= min_endings { own.retain(first => first.to == closed) }
+  search.follow_up(taught) + search.follow_up(own)
 }
 
 type Search {
   searcher: read Searcher,
   places: List<Place>,
+  starts: List<Path>,
   used: Set<List<u8>>,
   leftmost: [u8],
   rightmost: [u8],
   wanted_letters: Int,
+}
+
+// Returns none if the plate is closed.
+fn Search.of(searcher: Searcher, plate: Plate, wanted_letters: Int) -> Search? {
+  hanging = try plate.overhang()
+  spans = grammar.spans(plate.words.map(word => grammar.steps(searcher.known.senses(word))))
+  Search {
+    searcher,
+    places: searcher.index.explore(hanging),
+    starts: spans.map(span => Path { span }),
+    used: Set.of(plate.words.map(word => word.letters)),
+    leftmost: plate.words[0].letters,
+    rightmost: plate.words[plate.words.size - 1].letters,
+    wanted_letters,
+  }
+}
+
+// A line for each of these first moves, as far as his effort goes, cheapest first.
+fn Search.follow_up(self, firsts: [Move]) -> List<Line> {
+  claim every line in result {
+    every word in line.words { @searcher.known.has(word) }
+  }
+
+  promises = firsts.map(first => @first_promise(first))
+  var found = List<(Line, Size)>(), endings = 0, effort = 0
+  for at in List.filled_by(firsts.size, at => at).sorted_by(at => promises[at]) {
+    is_spent = endings >= min_endings and @searcher.max_effort is some(most) and effort > most
+    if is_spent and firsts[at].to != closed { continue }
+    line = @best_line(firsts[at], edit effort)
+    if line.cost is not none { endings += 1 }
+    found.push((line, at))
+  }
+
+  found.sorted_by(((line, at)) => (line.cost is none, line.cost else 0, at)).map(pair => pair.0)
 }
 
 // A line that's being searched. The outer words are none until it has added one at that end.
@@ -119,9 +148,9 @@ data Path {
 fn Search.word(self, word: Size) -> read Word { @searcher.known.entries[word].word }
 
 // A guess at what the best line that begins with this move will cost.
-fn Search.first_promise(self, starts: [Path], first: Move) -> Int {
+fn Search.first_promise(self, first: Move) -> Int {
   var least = Int.max_value()
-  for start in starts {
+  for start in @starts {
     moved = @moved(start, first)
     for step in @searcher.steps[first.word] {
       least = min(least, @promise(Path { ..moved, span: moved.span.extended(first.end, step) }))
@@ -132,10 +161,10 @@ fn Search.first_promise(self, starts: [Path], first: Move) -> Int {
 }
 
 // Adds to `effort` the number of later moves that it tries.
-fn Search.best_line(self, starts: [Path], first: Move, edit effort: Int) -> Line {
+fn Search.best_line(self, first: Move, edit effort: Int) -> Line {
   claim every word in result.words { @searcher.known.has(word) }
 
-  var beam = copy starts, best: Path? = none
+  var beam = copy @starts, best: Path? = none
   for depth in 0..reach {
     var reached = Map<(Size, Stage, Stage), Path>()
     for path in beam {

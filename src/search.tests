@@ -67,4 +67,29 @@ test "with no effort to spare, he still has five endings and every word that clo
   expect few_lines == all_lines or few_lines.count(line => line.cost is not none) >= 5
 }
 
+test "with no effort to spare, no taught word loses one of the first five places" (
+  listed: [Tiny; 16],
+  others: [Tiny; 16],
+  first: Tiny,
+  wanted_letters: u8,
+) {
+  own = Set.of(listed.map(tiny_text))
+  taught = Set.of(others.map(tiny_text)).difference(own)
+  known =
+    Vocabulary.parse("name: {own.keys().join(" ")}").revised(Set(), phrase(taught.keys().join(" ")))
+  searcher = Searcher(known)
+  plate = plate_of("[]{tiny_text(first)}")
+  all_lines = searcher.lines(plate, wanted_letters)
+  few_lines = Searcher { ..searcher, max_effort: 0 }.lines_taught_first(plate, wanted_letters)
+  expect few_lines.all(line => all_lines.has(line))
+  expect few_lines.count(is_closer) == all_lines.count(is_closer)
+  expect first_kinds(few_lines, taught) == first_kinds(all_lines, taught)
+}
+
+// For the five lines that rank highest, whether each is for a word of his own, and is far off.
+fn first_kinds(lines: [Line], taught: Set<Text>) -> List<(Bool, Bool)> {
+  kinds = lines.map(line => (not taught.has(line.words[0].spelling), line.cost is none)).sorted()
+  copy kinds.first_items(5)
+}
+
 expect Searcher(vocabulary.standard().revised(Set.of(["rat"]), [])).max_effort is none

@@ -99,6 +99,10 @@ fn stem_before_y(plain: Str) -> Str? {
 
 pub fn Vocabulary.find(self, key: Str) -> read Entry? { @by_key.get(key) }
 
+pub fn Vocabulary.is_taught(self, word: Word) -> Bool {
+  @find(word.key()) is some(entry) and entry.listed_at is none
+}
+
 // His words without those that have these keys, and with the taught ones after them.
 pub fn Vocabulary.revised(self, banned: Set<Text>, taught: [Word]) -> Vocabulary {
   claim every word: Word {
