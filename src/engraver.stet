@@ -52,16 +52,19 @@ fn continues(word: Word, hanging: Overhang) -> Bool {
   agree(hanging.letters, hanging.end.opposite().outward(word.letters))
 }
 
-// His best words for the end that wants letters, with the taught ones first. He offers words that
-// have no ending in sight only if he has no others, and if any word would close the inscription, he
-// offers one that does.
+// His best words for the end that wants letters, with the taught ones first. He offers words of
+// his own that have no ending in sight only if no word has one, and if any word would close the
+// inscription, he offers one that does.
 pub fn propose(searcher: Searcher, plate: Plate, wanted_letters: Int) -> List<Proposal> {
   claim every proposal in result { may_cut_all(searcher.known, plate, proposal.cuts) }
   claim every proposal in result { proposal.last_plate().keeps(plate) }
   claim result.size <= 5
 
   var lines = searcher.lines_taught_first(plate, wanted_letters)
-  if lines.any(line => line.cost is not none) { lines.retain(line => line.cost is not none) }
+  if lines.any(line => line.cost is not none) {
+    lines.retain(line => line.cost is not none or searcher.known.is_taught(line.words[0]))
+  }
+
   if lines.find_where(closes_at_once) is some(at) and at >= max_proposals {
     lines.swap(at, max_proposals - 1)
   }

@@ -187,7 +187,7 @@ test "taught words go first, and every word keeps its order of taste and its end
   lines = searcher_of("{own.keys().join(" ")} {taught}").lines(plate, wanted_letters)
   near = lines.filter(line => line.cost is not none).map(line => line.words)
   far = lines.filter(line => line.cost is none).map(line => line.words)
-  offered = if near.is_empty() { far } else { near }
+  offered = near + far.filter(words => near.is_empty() or is_shouted(words))
   ranked = offered.filter(is_shouted) + offered.filter(words => not is_shouted(words))
   var expected = copy ranked.first_items(5)
   if ranked.first_where(words => words.size == 1 and near.has(words)) is some(closer)

@@ -243,7 +243,7 @@ fn Game.take_turn(edit self, reply: [Text], placed: Board, players_side: Side) {
 // Each proposal that has an ending is listed with it, under the same number.
 fn Game.hint(edit self) {
   reply = @bench.reply("/hint")
-  promised = numbered(@now().view).filter(line => not line.ends_with("no ending in sight"))
+  promised = with_endings(@now().view)
   if promised.is_empty() {
     expect reply == ["He has no ending in mind."]
     return
@@ -252,7 +252,7 @@ fn Game.hint(edit self) {
   board = @now().board else panic("a blank plate has a proposal")
   expect reply[0] == "He has these endings in mind:" and reply.size == promised.size + 1
   for at, line in reply[1..] {
-    expect line.starts_with("  {at + 1}. ") and listed_word(line) == listed_word(promised[at])
+    expect line[..5] == promised[at][..5] and listed_word(line) == listed_word(promised[at])
     ending = Board.printed(description(line))
     with_word = board.then(listed_word(line))
     check_ending(ending, with_word, @known())
@@ -266,7 +266,7 @@ fn Game.finish(edit self) {
   before = @now().board
   if before?.long_side() is none {
     expect reply == ["No letters are hanging."]
-  } else if before is some(board) and board.closes_within(@known(), 8) {
+  } else if before is some(board) and not with_endings(@now().view).is_empty() {
     ending = printed_board(reply)
     check_ending(ending, board, @known())
     expect inscription(reply).trim() == description(hint[1])
@@ -321,8 +321,9 @@ fn check_view(view: [Text], board: Board) {
   )
 }
 
-// He proposes up to five of the words with an ending in sight, or else those with one further off,
-// and says what each leaves. The taught ones come first.
+// He proposes up to five words, and says what each leaves. First come the taught ones with an
+// ending in sight, then those with one further off, and then his own. His own that are further off
+// count only if no word has an ending in sight.
 fn check_proposals(view: [Text], board: Board, known: [Text], taught: [Text]) {
   lines = numbered(view)
   if board.long_side() is none {
@@ -332,10 +333,13 @@ fn check_proposals(view: [Text], board: Board, known: [Text], taught: [Text]) {
 
   ending = known.filter(word => board.then(word).closes_within(known, 7))
   far = known.filter(word => board.then(word).can_close(known))
-  allowed = Set.of(if ending.is_empty() { far } else { ending })
+  allowed = Set.of(ending + far.filter(word => ending.is_empty() or is_among(word, taught)))
   proposed = Set.of(lines.map(listed_word))
   expect allowed.has_all(proposed) and lines.size == proposed.size == min(allowed.size, 5)
-  check_order(lines.map(listed_word), allowed.keys(), board, word => not is_among(word, taught))
+  check_order(lines.map(listed_word), allowed.keys(), board, word => {
+    if not is_among(word, taught) { 2 } else if ending.has(word) { 0 } else { 1 }
+  })
+
   expect view.has(if lines.is_empty() { "He has no word for it." } else { "He proposes:" })
   for at, line in lines {
     expect line.starts_with("  {at + 1}. ")
@@ -346,7 +350,7 @@ fn check_proposals(view: [Text], board: Board, known: [Text], taught: [Text]) {
     }
 
     count = words_to_go(line)
-    outlook = if ending.is_empty() {
+    outlook = if not ending.has(listed_word(line)) {
       "with no ending in sight"
     } else {
       expect next.closes_within(known, count)
@@ -359,7 +363,7 @@ fn check_proposals(view: [Text], board: Board, known: [Text], taught: [Text]) {
 
 // The places go to the allowed words of the lowest ranks, in order, except that the fifth goes to a
 // word that closes if none of the first four does.
-fn check_order(proposed: [Text], allowed: [Text], board: Board, rank: fn(Text) -> Bool) {
+fn check_order(proposed: [Text], allowed: [Text], board: Board, rank: fn(Text) -> Int) {
   var ranks = allowed.map(rank).sorted()
   ranks.truncate(5)
   closers = allowed.filter(word => board.then(word).long_side() is none)
@@ -413,6 +417,10 @@ fn numbered(lines: [Text]) -> List<Text> {
   lines.filter(line => line.starts_with("  ") and line[2].is_digit())
 }
 
+fn with_endings(view: [Text]) -> List<Text> {
+  numbered(view).filter(line => not line.ends_with("no ending in sight"))
+}
+
 fn description(line: Str) -> Text { line.words_n(3)[2] }
 
 // How many more words a proposal's line says that its ending takes.
@@ -452,4 +460,30 @@ test "every reply agrees with the model while words are taught and banned" (
   }
 
   for _ in 0..game.turns.size { game.play(:undo, alphabet) }
+}
+
+// A word such as "baaac" leaves letters that he can only absorb one at a time. With more than six
+// A's, its ending is out of sight.
+type RunLength = Int where 4 <= it <= 12
+
+test "every reply agrees with the model when taught words are near an ending or far from one" (
+  runs: [RunLength; 7],
+  count: Number,
+  seed: u8,
+  plays: [Play; 4],
+) {
+  var game = Game(["a", "b", "c", "ac"], seed)
+  game.change("/ban c ac", ["c", "ac"], false)
+  game.offer(["a"], none)
+  game.offer(["c"], :right)
+  words = runs.first_items(count + 1).map(size => "b{"a".repeat(size)}c")
+  for batch in [words + ["ac"], ["c"]] {
+    game.change("/teach {batch.join(" ")}", batch, true)
+    game.hint()
+    turns = game.turns.size
+    game.finish()
+    if game.turns.size > turns { game.undo() }
+  }
+
+  for play in plays { game.play(play, 0) }
 }

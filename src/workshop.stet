@@ -331,7 +331,7 @@ fn Workshop.show(self) -> List<Text> {
 
   proposals = @proposals()
   lines.push(if proposals.is_empty() { "He has no word for it." } else { "He proposes:" })
-  lines + numbered(proposals, outlook)
+  lines + List.filled_by(proposals.size, at => numbered(proposals, at, outlook(proposals[at])))
 }
 
 fn closed_view(plate: Plate, inscription: Text) -> List<Text> {
@@ -344,16 +344,21 @@ fn closed_view(plate: Plate, inscription: Text) -> List<Text> {
 }
 
 fn Workshop.hint(self) -> List<Text> {
-  endings = @proposals().filter(proposal => proposal.has_ending())
+  proposals = @proposals()
+  var endings = List<Text>()
+  for at, proposal in proposals {
+    if proposal.has_ending() {
+      endings.push(numbered(proposals, at, @text(proposal.last_plate())))
+    }
+  }
+
   if endings.is_empty() { return ["He has no ending in mind."] }
-  ["He has these endings in mind:"] + numbered(endings, ending => @text(ending.last_plate()))
+  ["He has these endings in mind:"] + endings
 }
 
-// A line for each proposal, with its number, its word and a description.
-fn numbered(proposals: [Proposal], describe: fn(Proposal) -> Text) -> List<Text> {
-  List.filled_by(proposals.size, at => {
-    "  {at + 1}. {proposals[at].cuts[0].word.spelling.pad_end(10)} {describe(proposals[at])}"
-  })
+// The line for the proposal at this position, with its number, its word and a description.
+fn numbered(proposals: [Proposal], at: Size, description: Str) -> Text {
+  "  {at + 1}. {proposals[at].cuts[0].word.spelling.pad_end(10)} {description}"
 }
 
 fn outlook(proposal: Proposal) -> Text {

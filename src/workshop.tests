@@ -115,6 +115,16 @@ test "a new plate keeps the lists, and the player may cut a banned word" {
   expect bench.say("/words") == "Taught (2): Crete, zebu\nBanned (1): Panama"
 }
 
+test "far-off taught words can fill his proposals, and then he has no ending in mind" {
+  var bench = Workshop(Vocabulary.parse("cry: a b ac"))
+  for line in ["a", "/ban ac", "/right c", "/teach ac"] { _ = bench.say(line) }
+  for size in 7..11 { _ = bench.say("/teach b{"a".repeat(size)}c") }
+  expect bench.say("/hint") == "He has these endings in mind:\n  5. ac         Ac, a, c, a."
+  expect not bench.say("/teach baaaaaaaaaaac").contains("from an ending")
+  expect bench.say("/hint") == "He has no ending in mind."
+  expect bench.say("/finish").starts_with("He sees no ending from here.")
+}
+
 test "the name of a list command is an ordinary offer, as it was before there were lists" {
   for word in ["words", "teach", "ban", "nonames", "keep"] {
     expect panama_bench().reply(word).last() == "He has no word for it."
