@@ -10,7 +10,7 @@ import subprocess
 import sys
 
 sys.dont_write_bytecode = True
-from play import check, check_hint, inscription, numbered
+from play import check, check_hint, inscription, letters, numbered
 
 COMMAND = [os.environ["PROGRAM"], "--seed", "7"]
 SIZE = 10_000
@@ -45,11 +45,15 @@ def teach(words):
     return "--words", "words.txt"
 
 
-def time_first_offers():
-    """A short first offer is the slowest turn, since he weighs each place for the middle."""
+def seconds_for_a_turn():
     # The three seconds are for an optimized build, where this offer takes 3/8 of a second with no
     # taught words. The build that scripts get is about three times as slow, so it's judged by that.
-    allowed_seconds = max(3, 8 * run(["as"])[1])
+    return max(3, 8 * run(["as"])[1])
+
+
+def time_first_offers():
+    """A short first offer is the slowest turn, since he weighs each place for the middle."""
+    allowed_seconds = seconds_for_a_turn()
     for words, offer in [
         (syllables(), "as"),  # These are much like English.
         (every_word("aeiostrnld", 4), "as"),  # These all fit each other.
@@ -82,6 +86,22 @@ def ban_an_ending():
     assert numbered(undone) == numbered(offer) and old_hint == hint
 
 
+def propose_taught_words_first():
+    """Taught words get the first places, whether thousands of them fit or only two do."""
+    allowed_seconds = seconds_for_a_turn()
+    fitting = [word + "de" for word in every_word("aeiostrnld", 4)]
+    others = [word for word in every_word("aeiostrnld", 4) if not word.endswith("e")]
+    for words, count in [(fitting, 5), (others + ["Isolde", "Adelaide"], 2)]:
+        lines = ["wolf", "/teach " + " ".join(words), "/hint", str(count)]
+        [offer, reply, hint, picked], _ = run(lines)
+        assert "wants -DE" in offer and not check(reply), offer
+        proposed = [word for word, _ in numbered(reply)]
+        assert [word in words for word in proposed] == [True] * count + [False] * (5 - count), reply
+        check_hint(hint, reply)
+        assert letters(proposed[count - 1]) + "wolf" in letters(inscription(picked)), picked
+        assert run(lines[:2])[1] < allowed_seconds
+
+
 def keep_and_start_again():
     lines = ["/nonames", "/keep kept words.txt", "/words", "wolf", "/hint"]
     first, _ = run(lines, *teach(syllables()))
@@ -97,5 +117,6 @@ def teach_a_long_word():
 
 time_first_offers()
 ban_an_ending()
+propose_taught_words_first()
 keep_and_start_again()
 teach_a_long_word()
