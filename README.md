@@ -34,6 +34,8 @@ There are two lists: words that you have taught him, and words of his own that y
 
 So after `Peter`, `/teach rete` gives him a word that closes it. Capitals don't tell words apart, but apostrophes do, and each form is its own word: banning "rat" leaves "rats". A change is one turn, which cuts nothing and which `/undo` takes back. `/new` keeps the lists. A banned word stays on the plate, and you may still cut one yourself.
 
+Taught words come first. When one fits the hanging letters and can lead to an ending, he proposes it ahead of his own words, which get the places that are left. So after `wolf`, `/teach Thomas` makes "Thomas" proposal 1. One whose ending is further off than he looks comes after the other taught words, and `/hint` skips its number. If any word would close the inscription, one of the five does. His answers, and the later words of his endings, don't favor taught words.
+
     tmp/main --words mine.txt
 
 That starts with the lists that a file gives, and `/undo` can't take those back. Its lines apply in order. Each is a `/teach`, `/ban` or `/nonames` command, or bare words to teach, so a file from `/keep` works, and so does a dictionary of one word to a line. Blank lines are ignored, and a warning says how many other lines were skipped. If the file can't be read, the program names it and exits with 1.

@@ -388,5 +388,8 @@ fn help() -> List<Text> {
     "  /keep FILE    save those lists, to start with them next time by --words FILE",
   ]
   for order in Order.all { lines.push("  /{order.name.pad_end(12)} {order.summary}") }
-  lines + ["[Brackets] hold the hanging letters, and (a) or | marks the middle."]
+  lines + [
+    "[Brackets] hold the hanging letters, and (a) or | marks the middle.",
+    "Taught words come first in his proposals, ahead of his own.",
+  ]
 }

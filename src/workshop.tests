@@ -68,6 +68,8 @@ test "a closed inscription can be opened again at either end" {
   expect bench.say("/right nalp").starts_with("He answers on the left: \"plan\".")
 }
 
+expect panama_bench().reply("/help").any(line => line.starts_with("Taught words come first"))
+
 expect panama_bench().reply("quit").last()
   == "(That was taken as a word. For the command, type /quit.)"
 
