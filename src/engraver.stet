@@ -60,6 +60,13 @@ pub fn propose(searcher: Searcher, plate: Plate, wanted_letters: Int) -> List<Pr
   claim every proposal in result { proposal.last_plate().keeps(plate) }
   claim result.size <= 5
 
+  // No word of his own is above a taught one.
+  claim every at, proposal in result {
+    if searcher.known.is_taught(proposal.cuts[0].word) {
+      every above in result[..at] { searcher.known.is_taught(above.cuts[0].word) }
+    }
+  }
+
   var lines = searcher.lines_taught_first(plate, wanted_letters)
   if lines.any(line => line.cost is not none) {
     lines.retain(line => line.cost is not none or searcher.known.is_taught(line.words[0]))
@@ -79,6 +86,7 @@ fn try_line(known: Vocabulary, from: Plate, line: Line) -> Proposal {
   proved require every word in line.words { known.has(word) }
   claim may_cut_all(known, from, result.cuts)
   claim result.last_plate().keeps(from)
+  claim result.cuts.map(cut => cut.word) == line.words
 
   var cuts = List<Cut>()
   for word in line.words {

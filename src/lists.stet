@@ -128,6 +128,9 @@ pub fn Lists.vocabulary(self, own: Vocabulary) -> Vocabulary {
   }
 
   claim every _, word in @taught { result.has(word) }
+  claim every word: Word {
+    result.is_taught(word) == (own.is_taught(word) or @taught.has(word.key()))
+  }
 
   own.revised(Set.of(@banned.keys()), @taught_words())
 }

@@ -28,7 +28,7 @@ const unfinished_cost = 3  // The most that the beam holds against an end that's
 
 // Words to cut one after another, each opposite the letters that then hang. Without a cost, it's
 // one word whose ending is too far off to see.
-pub data Line { words: List<Word>, cost: Int? }
+pub data Line { words: List<Word>, cost: Int? } where words.size > 0
 
 pub type Searcher {
   pub readonly known: Vocabulary,
@@ -82,12 +82,27 @@ pub fn Searcher.lines_taught_first(self, plate: Plate, wanted_letters: Int) -> L
     every word in line.words { @known.has(word) }
   }
 
+  claim is_taught_first(@known, result)
+
   search = Search.of(self, plate, wanted_letters) else return []
   firsts = search.places[origin].moves
   taught = firsts.filter(first => @known.is_taught(search.word(first.word)))
   var own = firsts.filter(first => not @known.is_taught(search.word(first.word)))
   if taught.size >= min_endings { own.retain(first => first.to == closed) }
-  search.follow_up(taught) + search.follow_up(own)
+  taught_lines = search.follow_up(taught)
+  own_lines = search.follow_up(own)
+  prove every line in taught_lines { @known.is_taught(line.words[0]) }
+  prove every line in own_lines { not @known.is_taught(line.words[0]) }
+  taught_lines + own_lines
+}
+
+// Whether no line for a word of his own comes before one for a taught word.
+pub spec fn is_taught_first(known: Vocabulary, lines: [Line]) -> Bool {
+  every at, line in lines {
+    if known.is_taught(line.words[0]) {
+      every above in lines[..at] { known.is_taught(above.words[0]) }
+    }
+  }
 }
 
 type Search {
@@ -119,6 +134,10 @@ fn Search.of(searcher: Searcher, plate: Plate, wanted_letters: Int) -> Search? {
 fn Search.follow_up(self, firsts: [Move]) -> List<Line> {
   claim every line in result {
     every word in line.words { @searcher.known.has(word) }
+  }
+
+  claim every line in result {
+    any first in firsts { line.words[0] == @word(first.word) }
   }
 
   promises = firsts.map(first => @first_promise(first))
@@ -163,6 +182,7 @@ fn Search.first_promise(self, first: Move) -> Int {
 // Adds to `effort` the number of later moves that it tries.
 fn Search.best_line(self, first: Move, edit effort: Int) -> Line {
   claim every word in result.words { @searcher.known.has(word) }
+  claim result.words[0] == @word(first.word)
 
   var beam = copy @starts, best: Path? = none
   for depth in 0..reach {
@@ -182,7 +202,8 @@ fn Search.best_line(self, first: Move, edit effort: Int) -> Line {
   }
 
   path = best else return Line { words: [@word(first.word)], cost: none }
-  Line { words: path.words[..path.size].map(word => @word(word)), cost: @final_cost(path) }
+  words: List<Size> = [first.word] + path.words[1..path.size]
+  Line { words: words.map(word => @word(word)), cost: @final_cost(path) }
 }
 
 // Makes the move in each way that its word can be read, and keeps the cheapest paths.

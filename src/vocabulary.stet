@@ -24,6 +24,8 @@ pub fn standard() -> Vocabulary {
 // The format is described in vocabulary.txt. A listing is part of the program, so a mistake in one
 // is a panic.
 pub fn Vocabulary.parse(text: Str) -> Vocabulary {
+  claim every word: Word { not result.is_taught(word) }
+
   var by_key = Map<Text, Entry>()
   for line in text.lines() {
     if line.is_blank() or line.starts_with("#") { continue }
@@ -40,13 +42,13 @@ pub fn Vocabulary.parse(text: Str) -> Vocabulary {
   Vocabulary { entries: by_key.values(), by_key }
 }
 
-spec fn is_keyed(by_key: Map<Text, Entry>) -> Bool {
-  every key, entry in by_key { entry.word.key() == key }
+spec fn is_listed(by_key: Map<Text, Entry>) -> Bool {
+  every key, entry in by_key { entry.word.key() == key and entry.listed_at is not none }
 }
 
 fn learn(edit by_key: Map<Text, Entry>, spelling: Str, sense: Sense) {
-  proved require is_keyed(by_key)
-  claim is_keyed(by_key)
+  proved require is_listed(by_key)
+  claim is_listed(by_key)
 
   word = Word.of(spelling) else panic("a word has more than letters")
   listed_at = by_key.size
@@ -109,9 +111,25 @@ pub fn Vocabulary.revised(self, banned: Set<Text>, taught: [Word]) -> Vocabulary
     result.has(word) == ((@has(word) and not banned.has(word.key())) or taught.has(word))
   }
 
+  claim every word: Word {
+    result.is_taught(word)
+      == (@is_taught(word) or any other in taught { other.key() == word.key() })
+  }
+
   added = taught.map(word => Entry { word, senses: @senses(word) })
   var by_key = @by_key
-  for entry in added { by_key[entry.word.key()] = entry }
+  for at, entry in added {
+    invariant every key: Text {
+      if any other in taught[..at] { other.key() == key } {
+        by_key.get(key) is some(found) and found.listed_at is none
+      } else {
+        by_key.get(key) == @by_key.get(key)
+      }
+    }
+
+    by_key[entry.word.key()] = entry
+  }
+
   Vocabulary { entries: @entries.filter(entry => not banned.has(entry.word.key())) + added, by_key }
 }
 

@@ -55,6 +55,15 @@ fn searcher_for(own: Vocabulary, seed: Int?, changes: [Change]) -> Searcher {
     }
   }
 
+  // He counts as taught just the words that he may use and that were never his own. So lifting a
+  // ban doesn't make one.
+  claim every word: Word {
+    if not own.is_taught(word) {
+      result.known.is_taught(word)
+        == (own.find(word.key()) is none and is_allowed(own, changes, word.key()))
+    }
+  }
+
   Searcher(Lists(own, changes).vocabulary(own), seed)
 }
 
