@@ -326,6 +326,13 @@ spec fn shows(lines: [Text], history: History) -> Bool {
 fn Workshop.show(self) -> List<Text> {
   claim shows(result, @history)
 
+  // It ends with the proposals, each under the number that takes it.
+  claim if @history.current()?.overhang() is not none {
+    result.size >= @proposals().size and every at, proposal in @proposals() {
+      is_numbered(result[result.size - @proposals().size + at], at + 1, proposal.cuts[0].word)
+    }
+  }
+
   plate = @history.current() else return ["The plate is blank. Offer any word."]
   inscription = display.inscription(@text(plate), plate)
   hanging = plate.overhang() else return closed_view(plate, inscription)
@@ -352,7 +359,26 @@ fn closed_view(plate: Plate, inscription: Text) -> List<Text> {
   lines + [inscription, "", "The inscription is closed."]
 }
 
+// Whether a line begins with this number, and then this word.
+spec fn is_numbered(line: Text, number: Int, word: Word) -> Bool {
+  line.starts_with("  {number}. {word.spelling} ")
+}
+
 fn Workshop.hint(self) -> List<Text> {
+  // Each line below the heading has the number and the word of a proposal with an ending...
+  claim result.size > 0 and every line in result[1..] {
+    any at, proposal in @proposals() {
+      proposal.has_ending() and is_numbered(line, at + 1, proposal.cuts[0].word)
+    }
+  }
+
+  // ...and each such proposal has a line.
+  claim every at, proposal in @proposals() {
+    if proposal.has_ending() {
+      any line in result { is_numbered(line, at + 1, proposal.cuts[0].word) }
+    }
+  }
+
   proposals = @proposals()
   var endings = List<Text>()
   for at, proposal in proposals {
@@ -367,6 +393,8 @@ fn Workshop.hint(self) -> List<Text> {
 
 // The line for the proposal at this position, with its number, its word and a description.
 fn numbered(proposals: [Proposal], at: Size, description: Str) -> Text {
+  claim is_numbered(result, at + 1, proposals[at].cuts[0].word)
+
   "  {at + 1}. {proposals[at].cuts[0].word.spelling.pad_end(10)} {description}"
 }
 
