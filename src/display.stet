@@ -153,8 +153,8 @@ proof fn barring(before: [u8], after: [u8]) {
   require lacks("(|)", before), lacks("(|)", after)
   claim letters_and("(|)", before + ['|'] + after) == letters_in(before) + ['|'] + letters_in(after)
 
-  without_marks("(|)", before)
-  without_marks("(|)", after)  // So the bar is the only mark.
+  without_marks("(|)", before)  // Neither side has a mark...
+  without_marks("(|)", after)   // ...so the bar is the only one.
 }
 
 proof fn parenthesizing(before: [u8], inside: [u8], after: [u8]) {
