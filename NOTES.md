@@ -1,7 +1,7 @@
 # Notes
 
 ## Open questions about the spec
-None.
+- Should `/finish` fall back on a word of his own when far-off taught words take all five places? It doesn't, since the ticket has it cut only what `/hint` shows. So he then says that he sees no ending.
 
 ## Rules that must always hold
 1. Every finished inscription reads the same backward, ignoring spaces and punctuation.

@@ -40,7 +40,7 @@ Taught words come first. When one fits the hanging letters and can lead to an en
 
 That starts with the lists that a file gives, and `/undo` can't take those back. Its lines apply in order. Each is a `/teach`, `/ban` or `/nonames` command, or bare words to teach, so a file from `/keep` works, and so does a dictionary of one word to a line. Blank lines are ignored, and a warning says how many other lines were skipped. If the file can't be read, the program names it and exits with 1.
 
-With 10,000 taught words, the slowest turns that we found take about a second for English words, and 2.4 seconds for contrived ones. Where thousands of words fit, he follows up only the most promising, so he may miss the ending that reads best.
+With 10,000 taught words, the slowest turns that we found take a little over a second for words like English ones, and about 2.5 seconds for contrived ones. Where thousands of words fit, he follows up only the most promising, so he may miss the ending that reads best.
 
 ## What's proved
 **The plate**
@@ -63,14 +63,16 @@ With 10,000 taught words, the slowest turns that we found take about a second fo
 - Each word that he proposes, cuts or has in an ending is in his vocabulary as it is then, and goes at the end opposite the hanging letters. The plate that comes with it is the one before with just that word added.
 - An answer that he works out doesn't stop while letters still hang at the end that he's answering. That the turn cuts all of it is only tested.
 - He makes at most five proposals.
+- No word of his own is proposed above a taught one. He counts as taught just the words that he may use and that were never his own, so lifting a ban doesn't make one. That a taught word gets a place at all is only tested.
 
 **The screen**
 - After each turn and each undo, unless the plate is blank, the reply has a line with just the plate's letters, in order. If the plate is closed, that line reads the same backward. If not, it has one pair of brackets, around exactly the hanging letters, and one mark at the middle.
+- The function that lists the proposals, and the one behind `/hint`, put each word under the number that takes it. `/hint` has a line for each proposal with an ending, and for no other.
 - The functions that spell out the hanging letters, the wanted letters and an ending's text give the right letters.
 
 ## Where the proofs stop
 - They start from the words or the command that a line was read as. Reading the line is only tested, and so are reading and writing a file of words.
-- They end at the lines of the reply. Wrapping and printing those is only tested, and so is every line but the inscription's own.
+- They end at the lines of the reply. Wrapping and printing those is only tested, and so is every line but the inscription's own, apart from the number and the word that begin a proposal or a hint.
 - Most of them are about calls that return. It isn't proved that the program never panics, or that his search ends.
 - They limit what he may do. An engraver who never answered or proposed would meet them, so that he does is only tested.
 
@@ -84,15 +86,17 @@ Each word that the engraver proposes or cuts is first tried on the plate. The se
 src/game.tests checks every reply of generated games against a plain model of the plate, with capitals and apostrophes among the words, and while words are taught and banned. test/play.py plays the built program with its whole vocabulary, and test/lists.py with 10,000 words more. Between them they check:
 - That the "Hanging" line names the right ends, the hanging letters and the wanted ones.
 - That a proposal leaves what it says, that its number cuts the word that was shown, and that the answer he announces is the one that he cut.
+- That the taught words, as `/words` lists them, get the first places, with the far-off ones last among them, and that a word that closes takes fifth place if need be.
 - That each ending printed by `/hint` reads the same backward and contains the plate.
 - That a change counts the words that changed, and isn't a turn if none did, and that `/words` spells and orders them rightly.
-- That a first offer, which is the slowest kind of turn, is quick enough with 10,000 taught words.
+- That a first offer, which is the slowest kind of turn, is quick enough with 10,000 taught words, and so is teaching them.
 
 Other tests check:
 - That a kept file gives back the same lists, and that a failing disk or a power cut leaves the old file or the whole new one.
 - That a banned word is read as before, and a taught one as its spelling suggests.
 - That an offer has each word that was typed, in order, on generated phrases.
 - That every word he proposes can lead to an ending, however far off, so whoever takes one either closes the inscription or is offered another.
-- That he finds an ending whenever one is within eight words, and proposes a word that closes if any would. These are compared with trying every word, on small vocabularies.
+- That a taught word and one of his own each keep their order of taste and their ending, and that he answers and chooses the middle as if the taught words were his own.
+- That he finds an ending whenever one is within eight words, though far-off taught words may take its place among the proposals. And that he proposes a word that closes if any would. These are compared with trying every word, on small vocabularies.
 - That the drawn rim has the letters in order, at every size from 1 to 96.
 - That a first offer closes at once if it's a palindrome, where else he puts the middle, his taste in grammar, the punctuation and the explanation, mostly by examples.
