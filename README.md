@@ -52,27 +52,28 @@ With 10,000 taught words, the slowest turns that we found take a little over a s
 - Words that fit, or the number of a proposal, make exactly one turn. It adds your words at your end, and nothing else but words from his vocabulary at the opposite end.
 - A refused word, a number with no proposal, a line that can't be read, an empty line, `/hint`, `/words`, `/keep`, `/help` and `/quit` leave the plate, the lists and their history as they were.
 - `/undo` takes back exactly one turn, if there is one, and leaves the plate, the lists and their history as they were before that turn. He then makes the same proposals.
-- `/finish` cuts the first ending that he has in mind, in one turn, or changes nothing if he has none. `/new` is one turn too, unless the plate is blank already.
+- `/finish` cuts the ending of the first proposal that has one, in one turn. If no proposal has one, it changes nothing, even if a word that he left out has an ending.
+- `/new` is one turn, unless the plate is blank already.
 - Only `/undo` and `/new` take letters away or move the middle.
-- `/teach`, `/ban` and `/nonames` make at most one turn, and leave the plate as it was. One is passed over only if it would make no difference to the words that he may use. Only they and `/undo` change the lists.
+- `/teach`, `/ban` and `/nonames` make at most one turn, and leave the plate as it was. He ignores one only if it wouldn't change which words he may use. Only they and `/undo` change the lists.
 
 **The lists**
-- His vocabulary has just the words that he may use. The last change to name a word decides that, and if none has, he may use it if it's his own. So he has no banned or forgotten word, however it's capitalized, even after an undo.
+- His vocabulary is exactly his own words and the taught ones, less those that are banned or forgotten. If a word has been both taught and banned, the later command decides. That holds however it's capitalized, and after an undo.
 
 **The engraver**
 - Each word that he proposes, cuts or has in an ending is in his vocabulary as it is then, and goes at the end opposite the hanging letters. The plate that comes with it is the one before with just that word added.
-- An answer that he works out doesn't stop while letters still hang at the end that he's answering. That the turn cuts all of it is only tested.
+- When he works out an answer, it absorbs all the hanging letters. That he then cuts the whole answer is only tested.
 - He makes at most five proposals.
-- No word of his own is proposed above a taught one. He counts as taught just the words that he may use and that were never his own, so lifting a ban doesn't make one. That a taught word gets a place at all is only tested.
+- No word of his own is proposed above a taught one. A taught word is one in his vocabulary that was never his own, so lifting a ban doesn't make one. That a taught word gets a place at all is only tested.
 
 **The screen**
 - After each turn and each undo, unless the plate is blank, the reply has a line with just the plate's letters, in order. If the plate is closed, that line reads the same backward. If not, it has one pair of brackets, around exactly the hanging letters, and one mark at the middle.
-- The function that lists the proposals, and the one behind `/hint`, put each word under the number that takes it. `/hint` has a line for each proposal with an ending, and for no other.
-- The functions that spell out the hanging letters, the wanted letters and an ending's text give the right letters.
+- When he draws up the proposals or the hints, each word gets the number that takes it. The hints have a line for each proposal with an ending, and for no other.
+- When he spells out the hanging letters, the wanted letters or an ending, he gets the letters right.
 
 ## Where the proofs stop
 - They start from the words or the command that a line was read as. Reading the line is only tested, and so are reading and writing a file of words.
-- They end at the lines of the reply. Wrapping and printing those is only tested, and so is every line but the inscription's own, apart from the number and the word that begin a proposal or a hint.
+- Only the inscription's own line is proved to reach the reply. That the reply has the current proposals, hints and "Hanging" line is only tested. So it isn't proved that a number takes the word that you saw beside it. Wrapping and printing are only tested too.
 - Most of them are about calls that return. It isn't proved that the program never panics, or that his search ends.
 - They limit what he may do. An engraver who never answered or proposed would meet them, so that he does is only tested.
 
