@@ -13,6 +13,7 @@
 7. He never proposes, cuts or counts on a banned or forgotten word, anywhere in an ending. "His vocabulary" in rule 3 is the words that he has now.
 8. No word of his own is proposed above a taught one. A taught word is one that `/words` lists as taught, so lifting a ban doesn't make one.
 9. A number means the same word in the proposals, in `/hint` and when I type it.
+10. `/keep` never destroys text that this run hasn't either written or read wholly into the lists.
 
 ## Other rules
 - A word is of the letters A to Z, with any apostrophes inside it. Other punctuation separates words, and a digit or an accented letter is refused.
@@ -38,7 +39,8 @@
 - Capitals don't tell words apart, but apostrophes do, and each form is its own word. In `/words`, an apostrophe sorts before any letter.
 - A change is one turn, which cuts nothing and leaves the middle where it is. One that changes no word isn't a turn, and nor are `/words` and `/keep`. `/new` keeps the lists.
 - A banned word stays on the plate, and is read as before. A change to the lists doesn't alter his taste for any other word.
-- `/keep` takes the rest of the line as the file's name, which may be any path. It replaces the file whole or not at all.
+- `/keep` takes the rest of the line as the file's name, which may be any path. It follows a link, and takes a device such as /dev/null for something like a pipe.
+- `/keep` goes by a file's bytes and not by its name, so it may replace a copy of a text that it kept. A `/keep` that failed wrote no text, for this purpose. A file that changes while he's replacing it holds something else.
 - The lines of a `--words` file apply in order, and can't be undone. A line that isn't blank, bare words, `/teach`, `/ban` or `/nonames` is skipped whole and counted, as is one that an offer would complain of.
 - With both lists empty he plays as he did before there were lists. So a bare "words" or "nonames" is an offer, with no reminder of the command.
 - With 10,000 taught words, starting and each ordinary turn take under three seconds. To that end, once he has been taught any word, he follows up only the most promising words where very many fit. He still makes five proposals if he can, and one closes if any word would. No taught word loses its place to one of his own that way.

@@ -30,7 +30,7 @@ There are two lists: words that you have taught him, and words of his own that y
 | `/ban WORDS` | ban words of his own, and have him forget taught ones |
 | `/nonames` | ban every word of his own that he knows only as a person's name |
 | `/words` | see both lists |
-| `/keep FILE` | save both lists, replacing any old file whole or not at all |
+| `/keep FILE` | save both lists |
 
 So after `Peter`, `/teach rete` gives him a word that closes it. Capitals don't tell words apart, but apostrophes do, and each form is its own word: banning "rat" leaves "rats". A change is one turn, which cuts nothing and which `/undo` takes back. `/new` keeps the lists. A banned word stays on the plate, and you may still cut one yourself.
 
@@ -39,6 +39,12 @@ Taught words come first. When one fits the hanging letters and can lead to an en
     tmp/main --words mine.txt
 
 That starts with the lists that a file gives, and `/undo` can't take those back. Its lines apply in order. Each is a `/teach`, `/ban` or `/nonames` command, or bare words to teach, so a file from `/keep` works, and so does a dictionary of one word to a line. Blank lines are ignored, and a warning says how many other lines were skipped. If the file can't be read, the program names it and exits with 1.
+
+`/keep` replaces a file only if it's empty, or if it holds exactly one of these:
+- A text that `/keep` wrote earlier in this run, whatever `/undo` or `/new` came since.
+- The text that `--words` read at the start, if that had no skipped line.
+
+He leaves any other file untouched, and asks for another name. So to add to saved lists, start with `--words`. He can't write a file that he can't read, or something like a folder or a pipe. A file is replaced whole or not at all.
 
 With 10,000 taught words, the slowest turns that we found take a little over a second for words like English ones, and about 2.5 seconds for contrived ones. Where thousands of words fit, he follows up only the most promising, so he may miss the ending that reads best.
 
@@ -60,6 +66,10 @@ With 10,000 taught words, the slowest turns that we found take a little over a s
 **The lists**
 - His vocabulary is exactly his own words and the taught ones, less those that are banned or forgotten. If a word has been both taught and banned, the later command decides. That holds however it's capitalized, and after an undo.
 
+**Your files**
+- Only `/keep` writes a file. It does so only after reading that file, and finding it missing, empty, or holding a text that he may replace.
+- Those texts are the ones that `/keep` has written, and the one that `--words` read if no line of it was counted as skipped. That the game hands them on from its start and from turn to turn, and that he does write when he may, are only tested.
+
 **The engraver**
 - Each word that he proposes, cuts or has in an ending is in his vocabulary as it is then, and goes at the end opposite the hanging letters. The plate that comes with it is the one before with just that word added.
 - When he works out an answer, it absorbs all the hanging letters. That he then cuts the whole answer is only tested.
@@ -72,7 +82,7 @@ With 10,000 taught words, the slowest turns that we found take a little over a s
 - When he spells out the hanging letters, the wanted letters or an ending, he gets the letters right.
 
 ## Where the proofs stop
-- They start from the words or the command that a line was read as. Reading the line is only tested, and so are reading and writing a file of words.
+- They start from the words or the command that a line was read as. Reading the line is only tested, and so is what the lines of a file of words mean.
 - Only the inscription's own line is proved to reach the reply. That the reply has the current proposals, hints and "Hanging" line is only tested. So it isn't proved that a number takes the word that you saw beside it. Wrapping and printing are only tested too.
 - Most of them are about calls that return. It isn't proved that the program never panics, or that his search ends.
 - They limit what he may do. An engraver who never answered or proposed would meet them, so that he does is only tested.
@@ -94,6 +104,7 @@ src/game.tests checks every reply of generated games against a plain model of th
 
 Other tests check:
 - That a kept file gives back the same lists, and that a failing disk or a power cut leaves the old file or the whole new one.
+- That `/keep` replaces just the files that it may, while someone else overwrites or copies them between turns, or a second game keeps under the same name.
 - That a banned word is read as before, and a taught one as its spelling suggests.
 - That an offer has each word that was typed, in order, on generated phrases.
 - That every word he proposes can lead to an ending, however far off, so whoever takes one either closes the inscription or is offered another.

@@ -8,6 +8,9 @@ import ./workshop { Workshop }
 
 const line_width = 78.0
 
+// Nothing writes a file without the keeper's check of what it holds.
+claim never uses files except [files.read, word_file.Keeper.save]
+
 // Build a palindrome outward from its middle with an engraver. Type /help once it has started.
 data Options {
   seed: Int?,        // the same seed and the same words give the same game
@@ -42,7 +45,7 @@ fn main() -> u8 {
     }
   }
 
-  var bench = Workshop(vocabulary.standard(), seed, given.changes), input = io.stdin()
+  var bench = Workshop(vocabulary.standard(), seed, given), input = io.stdin()
   print(workshop.greeting())
   while bench.is_open {
     line = (input.read_line() catch e { return io.report(1, "inscription: {e}") }) else break

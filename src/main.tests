@@ -315,7 +315,7 @@ test "a file gives the first lists, and /keep writes one that gives them back" w
 
     He can't write that file.
 
-    The lists are kept.
+    That file holds something else. Choose another name.
 
     He burnishes the last turn away.
     The plate is blank. Offer any word.
@@ -335,6 +335,10 @@ test "a file gives the first lists, and /keep writes one that gives them back" w
 
       expect read_file("mine.txt") == mine
       expect run_command("--seed 1 --words kept.txt", input: "/words\n")
+        == CommandResult { stdout: sitting("Taught (0):\nBanned (0):") }
+
+      _ = run_command("--words mine.txt", input: input.replace("kept.txt", "new.txt"))
+      expect run_command("--seed 1 --words new.txt", input: "/words\n")
         == CommandResult { stdout: sitting("Taught (2): rete, zebu\nBanned (3): Nita, rat, well") }
     },
   )
@@ -804,7 +808,6 @@ test "/keep replaces only an empty file, or a text that this run kept or read" w
 
 // Types a line, and waits for the reply.
 fn say(game: HostProcess, line: Str) -> Text {
-  expect becomes_true(5s, () => game.stdout().ends_with("\n\n"))
   seen = game.stdout().size
   game.type_text("{line}\n")
   expect becomes_true(5s, () => game.stdout()[seen..].ends_with("\n\n"))
@@ -846,6 +849,7 @@ test "whatever happens to the files, /keep replaces just the texts that this run
     var expendable: List<Text> = [""]
     if reads_first and first.is_read_wholly { expendable.push(first.content) }
     game = start_command(if reads_first { "--words one" } else { "" })
+    expect becomes_true(5s, () => game.stdout() == "{greeting}\n\n")
     for play in plays {
       match play {
         :teach => _ = say(game, "/teach zebu")
@@ -878,4 +882,16 @@ fn check_keep(game: HostProcess, file: FileName, edit expendable: List<Text>) {
   expect reply == "The lists are kept."
   expect ["zebu", "rat"].all(word => after.contains(word) == lists.contains(word))
   expendable.push(after)
+}
+
+test "of two games that keep under one name, the later leaves the earlier one's file"
+    with scenarios {
+  scenarios.run(main, autostart: false, () => {
+    scenarios.check_concurrent(
+      "--seed 1",
+      "--seed 2",
+      first_input: "/teach zebu\n/keep kept\n",
+      second_input: "/ban rat\n/keep kept\n",
+    )
+  })
 }

@@ -1,4 +1,5 @@
 // A sitting with the engraver: takes each line that the player types, and returns the reply.
+import io
 import ./command { Order }
 import ./display
 import ./engraver { Proposal }
@@ -12,7 +13,7 @@ import ./search { Searcher }
 import ./turns
 import ./vocabulary { Vocabulary }
 import ./word { Phrase, Word, is_prose, letters_in, spell, spelled }
-import ./word_file
+import ./word_file { Contents, HoldsSomethingElse, Keeper }
 
 // He would rather not close an inscription until it has grown by this many letters.
 const worthy_letters = 26
@@ -25,6 +26,7 @@ pub type Workshop {
   seed: Int?,
   history: History,
   searcher: Searcher,
+  keeper: Keeper,  // It's outside the history, since an undo doesn't unwrite a file.
   pub readonly is_open: Bool = true,
 }
   // He is just as the history's changes make him, so an undo puts him back too.
@@ -35,10 +37,15 @@ pub type Workshop {
     is_allowed(@own, @history.changes(), entry.word.key())
   }
 
-// The sitting starts with the lists that `changes` make, and no undo takes those back.
-pub fn Workshop.new(take own: Vocabulary, seed: Int? = none, changes: [Change] = []) -> Workshop {
-  history = History(changes)
-  Workshop { searcher: searcher_for(own, seed, history.list_changes()), own, seed, history }
+// The sitting starts with the lists that were given, and no undo takes those back.
+pub fn Workshop.new(
+  take own: Vocabulary,
+  seed: Int? = none,
+  given: Contents = Contents {},
+) -> Workshop {
+  history = History(given.changes)
+  searcher = searcher_for(own, seed, history.list_changes())
+  Workshop { own, seed, history, searcher, keeper: Keeper(given) }
 }
 
 fn searcher_for(own: Vocabulary, seed: Int?, changes: [Change]) -> Searcher {
@@ -293,8 +300,14 @@ fn listed(heading: Str, words: [Word]) -> Text {
   "{heading} ({words.size}):" + words.map(word => " {word.spelling}").join(",")
 }
 
-fn Workshop.keep(self, file_name: Str) -> List<Text> {
-  word_file.save(file_name, @lists()) catch _ { return ["He can't write that file."] }
+fn Workshop.keep(edit self, file_name: Str) -> List<Text> {
+  @keeper.save(file_name, @lists()) catch e {
+    return match e {
+      HoldsSomethingElse(_) => ["That file holds something else. Choose another name."]
+      io.Error(_) => ["He can't write that file."]
+    }
+  }
+
   ["The lists are kept."]
 }
 
@@ -428,5 +441,7 @@ fn help() -> List<Text> {
   lines + [
     "[Brackets] hold the hanging letters, and (a) or | marks the middle.",
     "Taught words come first in his proposals, ahead of his own.",
+    "/keep replaces a file only if it's empty, or holds exactly what /keep wrote in this run, or "
+      + "what --words read with no line skipped.",
   ]
 }

@@ -69,6 +69,7 @@ test "a closed inscription can be opened again at either end" {
 }
 
 expect panama_bench().reply("/help").any(line => line.starts_with("Taught words come first"))
+expect panama_bench().reply("/help").any(line => line.starts_with("/keep replaces a file only if"))
 
 expect panama_bench().reply("quit").last()
   == "(That was taken as a word. For the command, type /quit.)"
@@ -137,16 +138,37 @@ test "whichever write fails, /keep leaves the old file or the whole new one"
     with Fs, Disk, FileInfo, FileControl = FakeDisk.new() {
   var bench = panama_bench()
   _ = bench.say("/teach zebu")
+  expect bench.say("/keep kept") == "The lists are kept."
   _ = bench.say("/ban PANAMA")
-  Fs.files["kept"] = copy "stale".bytes
   match each("disk", "power") {
-    "disk" => Fs.failing_changes = [each(0..10)]
-    else => Disk.power_loss_after = each(0..10)
+    "disk" => Fs.failing_changes = [each(0..16)]
+    else => Disk.power_loss_after = each(0..16)
   }
 
   reply = bench.say("/keep kept")
   Disk.restart(each(0..4))
   if Fs.files["kept"] != "/teach zebu\n/ban Panama\n".bytes {
-    expect Fs.files["kept"] == "stale".bytes and reply == "He can't write that file."
+    expect Fs.files["kept"] == "/teach zebu\n".bytes and reply == "He can't write that file."
   }
+}
+
+test "/keep leaves a folder, a device and a file that he can't read"
+    with Fs, Disk, FileInfo, FileControl = FakeDisk.new() {
+  Fs.files["folder/file"] = []
+  Fs.files["private"] = copy "My diary".bytes
+  Fs.denied = ["private"]
+  before = copy Fs.files
+  var bench = panama_bench()
+  _ = bench.say("/teach zebu")
+  expect bench.say("/keep {each("folder", "/dev/null", "private")}") == "He can't write that file."
+  expect Fs.files == before
+}
+
+test "a text that he failed to write isn't one that he may replace"
+    with Fs, Disk, FileInfo, FileControl = FakeDisk.new() {
+  Fs.files["mine"] = copy "/teach zebu\n".bytes
+  var bench = panama_bench()
+  _ = bench.say("/teach zebu")
+  expect bench.say("/keep nowhere/kept") == "He can't write that file."
+  expect bench.say("/keep mine") == "That file holds something else. Choose another name."
 }

@@ -109,6 +109,23 @@ def keep_and_start_again():
     assert first[1] == "The lists are kept.\n\n" and first[2:] == again
 
 
+def keep_onto_odd_files():
+    """He neither waits on a pipe nor reads all of a huge file, and he follows a link."""
+    os.mkfifo("pipe")
+    with open("huge", "w") as file:
+        file.truncate(1 << 36)
+    os.symlink("target", "link")
+    lines = ["/teach zebu", "/keep pipe", "/keep huge", "/keep link", "/ban rat", "/keep link"]
+    [_, pipe, huge, dangling, _, linked], _ = run(lines)
+    assert os.path.getsize("huge") == 1 << 36
+    os.remove("huge")
+    assert pipe == "He can't write that file.\n\n"
+    assert huge == "That file holds something else. Choose another name.\n\n"
+    assert dangling == linked == "The lists are kept.\n\n" and os.path.islink("link")
+    with open("target") as file:
+        assert file.read() == "/teach zebu\n/ban rat\n"
+
+
 def teach_a_long_word():
     word = "".join(random.Random(1).choices(string.ascii_lowercase, k=1_000_000))
     [taught, offer], _ = run([f"/teach {word}", word[::-1]])
@@ -119,4 +136,5 @@ time_first_offers()
 ban_an_ending()
 propose_taught_words_first()
 keep_and_start_again()
+keep_onto_odd_files()
 teach_a_long_word()
