@@ -895,3 +895,28 @@ test "of two games that keep under one name, the later leaves the earlier one's 
     )
   })
 }
+
+test "a file's comments are ignored and never replaced, but a typed # starts none" with scenarios {
+  gift = "# Words for the plate\nThomas # José's friend since 1999\n"
+    + "/ban rat  # too rude for a gift\n/teach zebu#quokka\n  # /nonames\n"
+  input = "/words\n/keep gift.txt\n/keep other.txt\n/ban sup # sups\n/words\n"
+  replies = """
+    Taught (2): Thomas, zebu
+    Banned (1): rat
+
+    That file holds something else. Choose another name.
+
+    The lists are kept.
+
+    He gives up 2 words.
+    The plate is blank. Offer any word.
+
+    Taught (2): Thomas, zebu
+    Banned (3): rat, sup, sups
+    """
+  scenarios.run(main, autostart: false, files: [("gift.txt", gift)], () => {
+    expect run_command("--seed 1 --words gift.txt", input: input)
+      == CommandResult { stdout: sitting(replies) }
+    expect read_file("gift.txt") == gift
+  })
+}
