@@ -822,6 +822,7 @@ table Sample | content: Str              | is_read_wholly: Bool {
   longer     | "/teach zebu\n/ban rat\n" | true
   windows    | "\u{feff}/teach zebu\r\n" | true
   skipped    | "/teach zebu\nJosé\n"     | false
+  comment    | "/teach zebu # hers\n"    | false
   prose      | "My thesis, chapter 1.\n" | false
 }
 

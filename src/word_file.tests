@@ -30,3 +30,29 @@ test "a kept file gives back the same lists" (steps: List<(Bool, u8)>) {
   contents = contents_of(text(kept).lines().map(line => copy line))
   expect Lists(own, contents.changes) == kept and contents.skipped_lines == 0
 }
+
+const pieces: List<Text> = ["", " ", "\r", "rat", "/ban rat", "/teach ", "/nonames", "é", "7", ","]
+
+fn pieced(picks: [u8]) -> Text { picks.map(at => pieces[Int(at) % pieces.size]).join("") }
+
+// A comment has pieces that would mean something outside it, and then any bytes at all.
+data Comment { picks: [u8; 2], bytes: List<u8> }
+
+test "comments change nothing in a file, except that it isn't read wholly" (
+  lines: List<([u8; 2], Comment?)>,
+) {
+  var plain = List<u8>(), commented = List<u8>()
+  for (picks, comment) in lines {
+    plain.extend("{pieced(picks)}\n")
+    commented.extend(pieced(picks))
+    if comment is some(added) {
+      commented += concat(["#", pieced(added.picks), added.bytes.filter(byte => byte != '\n')])
+    }
+
+    commented.push('\n')
+  }
+
+  var expected = parse(plain)
+  if commented != plain { expected.whole_text = none }
+  expect parse(commented) == expected
+}
