@@ -14,6 +14,7 @@
 8. No word of his own is proposed above a taught one. A taught word is one that `/words` lists as taught, so lifting a ban doesn't make one.
 9. A number means the same word in the proposals, in `/hint` and when I type it.
 10. `/keep` never destroys text that this run hasn't either written or read wholly into the lists.
+11. A comment never changes the lists.
 
 ## Other rules
 - A word is of the letters A to Z, with any apostrophes inside it. Other punctuation separates words, and a digit or an accented letter is refused.

@@ -38,11 +38,11 @@ Taught words come first. When one fits the hanging letters and can lead to an en
 
     tmp/main --words mine.txt
 
-That starts with the lists that a file gives, and `/undo` can't take those back. Its lines apply in order. Each is a `/teach`, `/ban` or `/nonames` command, or bare words to teach, so a file from `/keep` works, and so does a dictionary of one word to a line. Blank lines are ignored, and a warning says how many other lines were skipped. If the file can't be read, the program names it and exits with 1.
+That starts with the lists that a file gives, and `/undo` can't take those back. Its lines apply in order. Each is a `/teach`, `/ban` or `/nonames` command, or bare words to teach, so a file from `/keep` works, and so does a dictionary of one word to a line. A `#` and the rest of its line are a comment, whatever it contains, though not in a line that you type. Blank lines and comments are ignored, and a warning says how many other lines were skipped. If the file can't be read, the program names it and exits with 1.
 
 `/keep` replaces a file only if it's empty, or if it holds exactly one of these:
 - A text that `/keep` wrote earlier in this run, whatever `/undo` or `/new` came since.
-- The text that `--words` read at the start, if that had no skipped line.
+- The text that `--words` read at the start, if that had no skipped line and no comment.
 
 He leaves any other file untouched, and asks for another name. So to add to saved lists, start with `--words`. He can't write a file that he can't read, or something like a folder or a pipe. A file is replaced whole or not at all.
 
@@ -68,7 +68,7 @@ With 10,000 taught words, the slowest turns that we found take a little over a s
 
 **Your files**
 - Only `/keep` writes a file. It does so only after reading that file, and finding it missing, empty, or holding a text that he may replace.
-- Those texts are the ones that `/keep` has written, and the one that `--words` read if no line of it was counted as skipped. That the game hands them on from its start and from turn to turn, and that he does write when he may, are only tested.
+- Those texts are the ones that `/keep` has written, and the one that `--words` read if it has no `#` and no line of it was counted as skipped. That the game hands them on from its start and from turn to turn, and that he does write when he may, are only tested.
 
 **The engraver**
 - Each word that he proposes, cuts or has in an ending is in his vocabulary as it is then, and goes at the end opposite the hanging letters. The plate that comes with it is the one before with just that word added.
@@ -105,6 +105,7 @@ src/game.tests checks every reply of generated games against a plain model of th
 Other tests check:
 - That a kept file gives back the same lists, and that a failing disk or a power cut leaves the old file or the whole new one.
 - That `/keep` replaces just the files that it may, while someone else overwrites or copies them between turns, or a second game keeps under the same name.
+- That a comment never changes the lists or the count of skipped lines, on generated files.
 - That a banned word is read as before, and a taught one as its spelling suggests.
 - That an offer has each word that was typed, in order, on generated phrases.
 - That every word he proposes can lead to an ending, however far off, so whoever takes one either closes the inscription or is offered another.

@@ -1,4 +1,4 @@
-// The file that gives the lists, as lines that the player could have typed.
+// The file that gives the lists, as lines that the player could have typed, and comments.
 import file_changes { Snapshot }
 import io
 import system
@@ -14,16 +14,18 @@ pub data Contents {
 pub fn load(path: Path) -> Contents { parse(io.reader(path).read_all()) }
 
 fn parse(bytes: [u8]) -> Contents {
-  claim if result.whole_text is some(whole) { whole == bytes and result.skipped_lines == 0 }
+  claim result.whole_text is none or result.whole_text == bytes
+  claim (result.whole_text is not none) == (result.skipped_lines == 0 and not bytes.has('#'))
 
   var contents = Contents {}
   for line in (bytes.strip_prefix("\u{feff}") else bytes).split('\n') { contents.add(line) }
-  if contents.skipped_lines == 0 { contents.whole_text = copy bytes }
+  if contents.skipped_lines == 0 and not bytes.has('#') { contents.whole_text = copy bytes }
   contents
 }
 
 fn Contents.add(edit self, line: [u8]) {
-  typed = command.parse(line) catch _ {
+  (before_comment, _) = line.cut('#')
+  typed = command.parse(before_comment) catch _ {
     @skipped_lines += 1
     return
   }

@@ -442,6 +442,7 @@ fn help() -> List<Text> {
     "[Brackets] hold the hanging letters, and (a) or | marks the middle.",
     "Taught words come first in his proposals, ahead of his own.",
     "/keep replaces a file only if it's empty, or holds exactly what /keep wrote in this run, or "
-      + "what --words read with no line skipped.",
+      + "what --words read with no skipped line and no comment.",
+    "In a --words file, # and the rest of its line are a comment.",
   ]
 }

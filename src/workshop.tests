@@ -70,6 +70,7 @@ test "a closed inscription can be opened again at either end" {
 
 expect panama_bench().reply("/help").any(line => line.starts_with("Taught words come first"))
 expect panama_bench().reply("/help").any(line => line.starts_with("/keep replaces a file only if"))
+expect panama_bench().reply("/help").any(line => line.ends_with("are a comment."))
 
 expect panama_bench().reply("quit").last()
   == "(That was taken as a word. For the command, type /quit.)"
