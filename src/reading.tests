@@ -45,3 +45,12 @@ test "a reading keeps every word, in order" (first: u8, rest: List<u8>) {
   words = ([first] + rest).map(pick => choices[Int(pick) % choices.size])
   expect word.letters_of(read_words(known, words).text()) == word.spell(words)
 }
+
+test "a word of his that can't be a name is written as he lists it, however it's typed" {
+  known = vocabulary.standard()
+  for entry in known.entries.filter(entry => entry.senses.all(sense => sense.class != :name)) {
+    for typed in phrase("{entry.word.key()} {entry.word.key().upper_ascii()}") {
+      expect read_words(known, [typed]).sentences[0].parts[0].text() == entry.word.spelling
+    }
+  }
+}
