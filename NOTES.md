@@ -15,6 +15,7 @@
 9. A number means the same word in the proposals, in `/hint` and when I type it.
 10. `/keep` never destroys text that this run hasn't either written or read wholly into the lists.
 11. A comment never changes the lists.
+12. A taught word keeps its capitals wherever he writes it as a word. The rim and the hanging letters are only letters, and are all in capitals.
 
 ## Other rules
 - A word is of the letters A to Z, with any apostrophes inside it. Other punctuation separates words, and a digit or an accented letter is refused.
@@ -30,7 +31,8 @@
 - `/hint` skips a proposal with no ending in sight, and its number. `/finish` cuts the first ending that `/hint` shows. So if far-off taught words take all five places, there's no ending to show or cut, even if a word of his own has one.
 - He would rather not close an inscription until it has 26 letters, or 26 more than when it last closed.
 - A closed inscription can be built on. He chooses the end, unless the player does.
-- He sets the capitals and punctuation by his own reading, and they may change as words are added. He guesses what an unknown word is from its shape, and takes a capitalized one for a name.
+- He sets the punctuation, and the capitals of his own words, by his own reading, and they may change as words are added. "Greek", "Latin" and "Roman" always have theirs. He guesses what an unknown word is from its shape, and takes a capitalized one for a name.
+- He adds no capital to a taught or unknown word, even "i've", unless it begins a sentence. There "eBay" is "EBay". A word on the plate that he forgets goes back to the capitals that I typed, if I typed it.
 - He expounds at most three sentences, and doesn't draw a plate of more than 96 letters.
 - `/finish` and `/new` are turns, and can be undone. An empty line shows the plate again. Nothing is saved but the lists, and those only by `/keep`.
 

@@ -34,6 +34,8 @@ There are two lists: words that you have taught him, and words of his own that y
 
 So after `Peter`, `/teach rete` gives him a word that closes it. Capitals don't tell words apart, but apostrophes do, and each form is its own word: banning "rat" leaves "rats". A change is one turn, which cuts nothing and which `/undo` takes back. `/new` keeps the lists. A banned word stays on the plate, and you may still cut one yourself.
 
+A taught word is written with the capitals that you taught it with, however you type it later, and a word that he doesn't know keeps those that it was cut with. A sentence still begins with a capital.
+
 Taught words come first. When one fits the hanging letters and can lead to an ending, he proposes it ahead of his own words, which get the places that are left. So after `wolf`, `/teach Thomas` makes "Thomas" proposal 1. One whose ending is further off than he looks comes after the other taught words, and `/hint` skips its number. If any word would close the inscription, one of the five does. His answers, and the later words of his endings, don't favor taught words.
 
     tmp/main --words mine.txt
@@ -79,6 +81,7 @@ With 10,000 taught words, the slowest turns that we found take a little over a s
 **The screen**
 - After each turn and each undo, unless the plate is blank, the reply has a line with just the plate's letters, in order. If the plate is closed, that line reads the same backward. If not, it has one pair of brackets, around exactly the hanging letters, and one mark at the middle.
 - When he draws up the proposals or the hints, each word gets the number that takes it. The hints have a line for each proposal with an ending, and for no other.
+- When he reads an inscription, each taught word gets the spelling that his vocabulary has for it, and each unknown word the one that it was cut with. That those capitals reach the screen is only tested.
 - When he spells out the hanging letters, the wanted letters or an ending, he gets the letters right.
 
 ## Where the proofs stop
@@ -106,6 +109,7 @@ Other tests check:
 - That a kept file gives back the same lists, and that a failing disk or a power cut leaves the old file or the whole new one.
 - That `/keep` replaces just the files that it may, while someone else overwrites or copies them between turns, or a second game keeps under the same name.
 - That a comment never changes the lists or the count of skipped lines, on generated files.
+- That each word has the right capitals on the plate and in his answer, the proposals, the hints and the explanation, however it was taught and typed.
 - That a banned word is read as before, and a taught one as its spelling suggests.
 - That an offer has each word that was typed, in order, on generated phrases.
 - That every word he proposes can lead to an ending, however far off, so whoever takes one either closes the inscription or is offered another.

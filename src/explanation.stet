@@ -54,8 +54,8 @@ fn first_with(parts: [Part], job: Job) -> Part? { parts.first_where(part => part
 
 fn is_denial(part: Part) -> Bool {
   part.step.sense.class == :negation
-    or part.text().ends_with("n't")
-    or (part.step.sense.class == :determiner and part.text() == "no")
+    or part.word.key().ends_with("n't")
+    or (part.step.sense.class == :determiner and part.word.key() == "no")
 }
 
 fn expound(sentence: Sentence) -> Text {
@@ -88,10 +88,10 @@ fn expound(sentence: Sentence) -> Text {
 fn glossary(things: [Part]) -> Text {
   first = things.first() else return ""
   verb = pick("stands for|is the old sign for|can only mean", first.word.letters)
-  opening = "Here '{first.text()}' {verb} {meaning(first)}"
+  opening = "Here '{first.text}' {verb} {meaning(first)}"
   second = things.get(1) else return "{opening}. "
-  if meaning(second) == meaning(first) { return "{opening}, and so does '{second.text()}'. " }
-  "{opening}, and '{second.text()}' is {meaning(second)}. "
+  if meaning(second) == meaning(first) { return "{opening}, and so does '{second.text}'. " }
+  "{opening}, and '{second.text}' is {meaning(second)}. "
 }
 
 // What is done, with its verb in the plain form.
@@ -111,7 +111,7 @@ fn Clause.statement(self) -> Text {
     return "{subject} {denial}{verb}s" + (rest.map(words => " {words}") else "")
   }
 
-  state = @quality.map(part => part.text())
+  state = @quality.map(part => part.text)
     else @object.map(part => "{meaning(part)} in disguise")
     else "nearer than we think"
   "{subject} is {denial}{state}"
@@ -129,7 +129,7 @@ fn about_the_middle(parts: [Part], letters: [u8]) -> Text {
   for part in parts {
     passed += part.word.letters.size
     if passed > at {
-      return "All turns on the {letter} of '{part.text()}', the only letter without a twin, "
+      return "All turns on the {letter} of '{part.text}', the only letter without a twin, "
         + pick("as each of us is.|and it does not complain.|which bears the whole weight.", letters)
     }
   }

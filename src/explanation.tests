@@ -31,6 +31,7 @@ test "a statement is given a lesson" {
 }
 
 expect explained("step on no pets").contains("never to ")
+expect explained("Dennis saw DOESN'T").contains(" never ")
 
 expect explained("was it a rat I saw")
   .contains("The plate asks whether the one who must not be named")

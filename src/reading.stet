@@ -1,14 +1,36 @@
 // Reads an inscription as sentences, in the way that strains the grammar least, and punctuates it.
 import ./grammar { Pause, Stage, Step, joint }
+import ./senses { Class }
 import ./vocabulary { Vocabulary }
-import ./word { Word, is_prose, letters_in, spelled }
+import ./word { Word, is_prose, key_keeps_letters, letters_in, spelled }
 
-pub data Part { word: Word, step: Step, follows_comma: Bool }
+// `word` is as it was cut, and `text` is how it's written inside a sentence.
+pub type Part {
+  pub readonly word: Word,
+  pub readonly text: Text,
+  pub readonly step: Step,
+  pub readonly follows_comma: Bool,
+}
+  claim letters_in(@text) == @word.letters and is_prose(@text)
+
 pub data Sentence { parts: List<Part> }
 pub data Reading { sentences: List<Sentence>, strain: Int }
 
 pub spec fn Sentence.letters(self) -> [u8] { @parts.flat_map(part => part.word.letters) }
 pub spec fn Reading.letters(self) -> [u8] { @sentences.flat_map(sentence => sentence.letters()) }
+
+// Whether each taught word is written as it was taught, and each unknown one as it was cut.
+pub spec fn keeps_capitals(known: Vocabulary, sentences: [Sentence]) -> Bool {
+  every sentence in sentences {
+    every part in sentence.parts {
+      if known.find(part.word.key()) is some(entry) {
+        if known.is_taught(part.word) { part.text == entry.word.spelling }
+      } else {
+        part.text == part.word.spelling
+      }
+    }
+  }
+}
 
 // The cheapest reading that ends with this step, and its place in the previous word's trails.
 data Trail { step: Step, cost: Int, previous: Size }
@@ -16,6 +38,7 @@ data Trail { step: Step, cost: Int, previous: Size }
 pub fn read_words(known: Vocabulary, words: [Word]) -> Reading {
   require not words.is_empty()
   claim result.letters() == spelled(words)
+  claim keeps_capitals(known, result.sentences)
 
   var trails = List<List<Trail>>()
   for word in words {
@@ -36,7 +59,7 @@ pub fn read_words(known: Vocabulary, words: [Word]) -> Reading {
     at = choices[at].previous
   }
 
-  Reading { sentences: split_sentences(words, steps.reversed()), strain }
+  Reading { sentences: split_sentences(known, words, steps.reversed()), strain }
 }
 
 fn cheapest_trail(before: read List<Trail>?, step: Step) -> Trail {
@@ -46,18 +69,21 @@ fn cheapest_trail(before: read List<Trail>?, step: Step) -> Trail {
   Trail { step, cost: costs[previous] + step.cost, previous }
 }
 
-fn split_sentences(words: [Word], steps: [Step]) -> List<Sentence> {
+fn split_sentences(known: Vocabulary, words: [Word], steps: [Step]) -> List<Sentence> {
   proved require steps.size == words.size
   claim result.flat_map(sentence => sentence.letters()) == spelled(words)
+  claim keeps_capitals(known, result)
 
   var sentences = List<Sentence>()
   for at, step in steps {
     invariant sentences.flat_map(sentence => sentence.letters()) == spelled(words[..at])
+    invariant keeps_capitals(known, sentences)
 
     pause: Pause = if at == 0 { :full_stop } else { joint(steps[at - 1].to, step.from).pause }
     if pause == :full_stop { sentences.push(Sentence { parts: [] }) }
     follows_comma = pause == :comma or (pause == :no_pause and step.job == :aside)
-    sentences[sentences.size - 1].parts.push(Part { word: words[at], step, follows_comma })
+    text = written(known, words[at], step.sense.class)
+    sentences[sentences.size - 1].parts.push(Part { word: words[at], text, step, follows_comma })
   }
 
   sentences
@@ -94,7 +120,7 @@ pub fn Sentence.text(self) -> Text {
       text.add(if part.follows_comma { ", " } else { " " })
     }
 
-    text.add(part.text())
+    text.add(part.text)
   }
 
   capitalized(text) + match @mood() {
@@ -104,13 +130,19 @@ pub fn Sentence.text(self) -> Text {
   }
 }
 
-// The word as it's written inside a sentence.
-pub fn Part.text(self) -> Text {
-  claim letters_in(result) == @word.letters and is_prose(result)
+// How a word is written inside a sentence, when it's read as this class.
+fn written(known: Vocabulary, word: Word, class: Class) -> Text {
+  claim letters_in(result) == word.letters and is_prose(result)
 
-  lower = @word.spelling.lower_ascii()
-  if @step.sense.class == :name { return capitalized(lower) }
-  if lower is "i" | "o" or lower.starts_with("i'") { capitalized(lower) } else { lower }
+  entry = known.find(word.key()) else return word.spelling
+  proof key_keeps_letters(word)
+  proof key_keeps_letters(entry.word)
+  if known.is_taught(word) or not entry.senses.any(sense => sense.class == :name) {
+    return entry.word.spelling
+  }
+
+  // One of his own, such as "Pat", may be both a name and an ordinary word.
+  if class == :name { capitalized(word.key()) } else { word.key() }
 }
 
 // For text that begins with an ASCII character.

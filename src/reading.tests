@@ -50,7 +50,10 @@ test "a word of his that can't be a name is written as he lists it, however it's
   known = vocabulary.standard()
   for entry in known.entries.filter(entry => entry.senses.all(sense => sense.class != :name)) {
     for typed in phrase("{entry.word.key()} {entry.word.key().upper_ascii()}") {
-      expect read_words(known, [typed]).sentences[0].parts[0].text() == entry.word.spelling
+      expect read_words(known, [typed]).sentences[0].parts[0].text == entry.word.spelling
     }
   }
 }
+
+expect read_words(vocabulary.standard(), phrase("pat can PAT a rat")).text() == "Pat can pat a rat."
+expect read_words(vocabulary.standard(), phrase("i saw PAT")).text() == "I saw Pat."

@@ -10,6 +10,12 @@ pub type Vocabulary {
   by_key: Map<Text, Entry>,           // Those, and the banned ones, which he still reads.
 }
   claim every entry in @entries { @by_key.has(entry.word.key()) }
+  claim is_keyed(@by_key)
+
+spec fn is_keyed(by_key: Map<Text, Entry>) -> Bool {
+  opaque
+  every key, entry in by_key { entry.word.key() == key }
+}
 
 pub spec fn Vocabulary.has(self, word: Word) -> Bool {
   any entry in @entries { entry.word == word }

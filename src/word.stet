@@ -48,6 +48,10 @@ pub fn Word.of(spelling: Str) -> Word? {
 // What tells words apart. Apostrophes do, and capitals don't.
 pub fn Word.key(self) -> Text { @spelling.lower_ascii() }
 
+pub proof fn key_keeps_letters(word: Word) {
+  claim letters_in(word.key()) == word.letters and is_prose(word.key())
+}
+
 // The letters of these words, in reading order.
 pub spec fn spelled(words: [Word]) -> [u8] {
   claim is_lower(result)
