@@ -1066,3 +1066,39 @@ test "a taught word and an unknown one keep their inner capitals" with scenarios
   expect play("/teach McDonald\nmcdonald dlanodcm\n/new\nDeVere ereved\n", seed: 3)
     == sitting(replies)
 }
+
+test "after \"is the old sign for\" comes \"and so is\"" with scenarios {
+  replies = """
+    He sees no ending from here, and holds his chisel. Go on by yourself, or
+    /undo.
+
+        ... (P)[eter]
+
+    Hanging on the right: ETER. The left end wants -RETE
+    He has no word for it.
+
+    Your word closes it.
+
+            E P E
+          T       T
+              +
+          E       E
+            R   R
+
+        Rete, Peter.
+
+    The inscription is closed.
+
+    The engraver stills the plate, lays down his chisel, and speaks. What we have
+    here, he says, is a fragment of a lost philosophy, in 9 letters.
+
+    "Rete, Peter." Here 'rete' is the old sign for the unknown, and so is 'Peter'.
+    This is not said to anyone. It is intoned.
+
+    All turns on the P of 'Peter', the only letter without a twin, and it does not
+    complain. Read it backward, and you are none the wiser.
+
+    Offer a word to build on outward, or type /new or /quit.
+    """
+  expect play("Peter\nrete\n", seed: 3) == sitting(replies)
+}
