@@ -49,3 +49,17 @@ test "any words can be explained, in whole sentences" (first: u8, rest: List<u8>
     expect text.ends_with(".") and not text.contains("  ") and not text.has('|')
   }
 }
+
+test "whichever two things mean the same, \"and so\" repeats the verb that came before" {
+  known = vocabulary.standard()
+  names = known.entries.filter(entry => entry.senses.all(sense => sense.class == :name))
+  var echoes = Set<Text>()
+  for entry in names {
+    text = explain(read_words(known, [entry.word] + phrase("reveres") + [entry.word]))[1]
+    (_, some(gloss)) = text.cut_text("Here ") else panic("nothing is glossed")
+    (_, some(echo)) = gloss.cut_text(", and so ") else panic("the meanings differ")
+    echoes.add("{gloss.words().list()[1]}, so {echo.cut(' ').0}")
+  }
+
+  expect echoes == Set.of(["stands, so does", "can, so does", "is, so is"])
+}
