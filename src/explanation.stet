@@ -90,7 +90,8 @@ fn glossary(things: [Part]) -> Text {
   verb = pick("stands for|is the old sign for|can only mean", first.word.letters)
   opening = "Here '{first.text}' {verb} {meaning(first)}"
   second = things.get(1) else return "{opening}. "
-  if meaning(second) == meaning(first) { return "{opening}, and so does '{second.text}'. " }
+  echo = if verb.starts_with("is ") { "is" } else { "does" }
+  if meaning(second) == meaning(first) { return "{opening}, and so {echo} '{second.text}'. " }
   "{opening}, and '{second.text}' is {meaning(second)}. "
 }
 
