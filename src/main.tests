@@ -1102,3 +1102,30 @@ test "after \"is the old sign for\" comes \"and so is\"" with scenarios {
     """
   expect play("Peter\nrete\n", seed: 3) == sitting(replies)
 }
+
+test "he knows lochs and not loches, and leaves a file that had a skipped line" with scenarios {
+  input = "/keep friends.txt\n/teach lochs\n/ban loches\n/ban lochs\n/words\n"
+  replies = """
+    That file holds something else. Choose another name.
+
+    That changes nothing.
+
+    That changes nothing.
+
+    He gives up 1 word.
+    The plate is blank. Offer any word.
+
+    Taught (1): Silas
+    Banned (1): lochs
+    """
+  scenarios.run(main, autostart: false, files: [("friends.txt", "José, Thomas\nSilas\n")], () => {
+    expect run_command("--seed 1 --words friends.txt", input: input) == CommandResult {
+      stdout: sitting(replies),
+      stderr: "inscription: friends.txt: skipped 1 line\n",
+    }
+  })
+}
+
+test "he doesn't answer with loches" with scenarios {
+  expect not play("aha\n/right sehcol\n", seed: 3).contains("loches")
+}
