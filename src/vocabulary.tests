@@ -34,3 +34,28 @@ test "the standard vocabulary has words of every class" {
     expect entries.any(entry => entry.senses.any(sense => sense.class == class))
   }
 }
+
+// After ch, o or f, a word's spelling doesn't settle how it takes an s: compare churches and
+// monarchs, heroes and pianos, or wolves and roofs. So a new word of that kind has to be added
+// here.
+const checked_by_hand = """
+  churches etches lochs marches niches peaches preaches stitches teaches torches watches witches
+  canoes does echoes foes goes heroes hoes oboes potatoes redoes shoes tiptoes toes tomatoes undoes
+  altos coos dodos dojos duos egos geckos ghettos halos igloos lassos loos memos moos mottos pianos
+  radios ratios tacos trios tyros woos zoos
+  cafes chefs gulfs oafs reefs roofs sheriffs staffs
+  """
+
+test "wherever spelling can't settle a form in s, he has the one that was checked by hand" {
+  endings = ["ches", "chs", "oes", "os", "fs", "fes"]
+  forms = standard().entries.filter(entry => {
+    endings.any(ending => entry.word.spelling.ends_with(ending))
+      and entry.senses.any(
+        sense => sense.class is :plural | :present_transitive | :present_intransitive
+      )
+  })
+
+  his = Set.of(forms.map(entry => entry.word.spelling))
+  right = Set<Text>.of(checked_by_hand.words().map(word => copy word))
+  expect (his.difference(right).keys(), right.difference(his).keys()) == ([], [])
+}
