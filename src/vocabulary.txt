@@ -200,7 +200,7 @@ name place: Alaska Arabia Avalon Delhi Essen Gaza Kenya Libya Malta Nile Ural Ya
 noun person: dweller fop hag seaman/seamen tyro sheriff scholar stranger traveler gambler ninja
 noun beast: eft erne kit ocelot tapir llama iguana impala newt sable stoat skua tit yeti kraken
 noun tool: erg ohm amp rig sash sling tiller trowel lasso oboe ewer easel epee ukulele spittoon
-noun place: loo loch ravine eddy rill sill tundra ghetto dojo lagoon plaza pagoda marina nook
+noun place: loo loch/lochs ravine eddy rill sill tundra ghetto dojo lagoon plaza pagoda marina nook
 noun notion: whole rut lapse niche nuance revolt ordeal ethos drawback gig tic sleight lull rap
 noun word: pact epigram epitaph elegy limerick hint gloss ditty retort remark recap rebus nod yarn
 mass food: eel liver nutmeg oregano pepper ginger maize malt rye sago taro tuna yeast wheat whey
