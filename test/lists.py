@@ -12,15 +12,16 @@ import sys
 sys.dont_write_bytecode = True
 from play import check, check_hint, inscription, letters, numbered
 
-COMMAND = [os.environ["PROGRAM"], "--seed", "7"]
+PROGRAM = os.environ["PROGRAM"]
 SIZE = 10_000
 
 
-def run(lines, *options):
+def run(lines, *options, seed=7):
     """Returns the replies to these lines, and the processor time that the whole run took."""
     before = resource.getrusage(resource.RUSAGE_CHILDREN)
     typed = "".join(f"/unknown\n{line}\n" for line in lines)
-    done = subprocess.run(COMMAND + list(options), input=typed, text=True, capture_output=True)
+    command = [PROGRAM, "--seed", str(seed), *options]
+    done = subprocess.run(command, input=typed, text=True, capture_output=True)
     after = resource.getrusage(resource.RUSAGE_CHILDREN)
     assert (done.returncode, done.stderr) == (0, ""), done.stderr
     seconds = after.ru_utime + after.ru_stime - before.ru_utime - before.ru_stime
@@ -62,6 +63,15 @@ def time_first_offers():
         [reply], seconds = run([offer], *teach(words))
         check(reply)
         assert seconds < allowed_seconds, (words[:3], seconds)
+
+
+def time_long_words_of_two_letters():
+    """Nearly every part of these words leads to nearly every other."""
+    rng = random.Random(1)
+    words = ["".join(rng.choices("as", k=rng.randint(5, 100))) for _ in range(SIZE)]
+    [reply], seconds = run(["as"], *teach(words), seed=3)
+    assert "He answers" in reply and not check(reply) and numbered(reply), reply
+    assert seconds < seconds_for_a_turn(), seconds
 
 
 def ban_an_ending():
@@ -133,6 +143,7 @@ def teach_a_long_word():
 
 
 time_first_offers()
+time_long_words_of_two_letters()
 ban_an_ending()
 propose_taught_words_first()
 keep_and_start_again()
