@@ -74,6 +74,25 @@ def time_long_words_of_two_letters():
     assert seconds < seconds_for_a_turn(), seconds
 
 
+def time_drawn_lists():
+    """Draws lists of each shape that makes words fit each other, near an ending or far from one."""
+    allowed_seconds, rng, slow = seconds_for_a_turn(), random.Random(1), []
+    for alphabet, sizes, short_words in itertools.product(
+        ["as", "aaaaaaaaas", "ast"],  # A repeated letter is drawn more often.
+        [(10, 30), (60, 100)],
+        [1, 8],  # The list has every word of up to this many a's and s's.
+    ):
+        words = {word for size in range(1, short_words + 1) for word in every_word("as", size)}
+        while len(words) < SIZE:
+            words.add("".join(rng.choices(alphabet, k=rng.randint(*sizes))))
+        offer = rng.choice(["as", "sass a", "aaaaas"])
+        [reply], seconds = run([offer], *teach(sorted(words)))
+        check(reply)
+        if seconds >= allowed_seconds:
+            slow.append((alphabet, sizes, short_words, offer, round(seconds, 1)))
+    assert not slow, (allowed_seconds, slow)
+
+
 def ban_an_ending():
     """Bans the later words of his endings, and checks that he finds other endings without them."""
     options = teach(syllables())
@@ -144,6 +163,7 @@ def teach_a_long_word():
 
 time_first_offers()
 time_long_words_of_two_letters()
+time_drawn_lists()
 ban_an_ending()
 propose_taught_words_first()
 keep_and_start_again()
