@@ -1,154 +1,192 @@
 // Maps the overhangs that the vocabulary can reach from one, and how far each is from an ending.
 // This looks only at letters. Words are named by their position in the vocabulary.
+//
+// Whatever he cuts, what's left hanging is the tail of a word or of the overhang that he began
+// with. The words' tails are many, so they're measured just once for each vocabulary.
+import ./end_index { EndIndex }
 import ./plate { End, Overhang }
 import ./vocabulary { Vocabulary }
 
 // How many words ahead the engraver looks.
 pub const reach = 8
 
-// The words that begin with some letters, and those of them that have no more.
-data Prefix { words: List<Size> = [], whole_words: List<Size> = [] }
+// The fewest words that close an overhang, if that's within reach, or else one of these two.
+pub type Distance = Int where 0 <= it <= dead_end
+const far_off = reach + 1
+const dead_end = reach + 2
 
-// The words as they run outward at one end. The prefixes are a tree with the empty one first, so
-// that a long word isn't stored again for each of its letters.
-type EndIndex {
-  letters: List<List<u8>>,
-  prefixes: List<Prefix>,
-  longer: Map<(Size, u8), Size>,  // From a prefix and the next letter.
+fn one_further(distance: Distance) -> Distance {
+  if distance < far_off { distance + 1 } else { distance }
 }
 
-fn EndIndex.new(known: Vocabulary, end: End) -> EndIndex {
-  var index = EndIndex { letters: [], prefixes: [Prefix {}], longer: Map() }
-  for word, entry in known.entries {
-    letters = end.outward(entry.word.letters)
-    var at: Size = 0
-    for letter in letters {
-      at = index.longer.get_or_insert((at, letter), index.prefixes.size)
-      if at == index.prefixes.size { index.prefixes.push(Prefix {}) }
-      index.prefixes[at].words.push(word)
-    }
+// The last `size` letters of a word, hanging at one end.
+data Tail { end: End, word: Size, size: Size }
 
-    index.prefixes[at].whole_words.push(word)
-    index.letters.push(letters)
-  }
-
-  index
+pub type Index {
+  ends: List<EndIndex>,
+  distances: List<List<List<Distance>>>,  // By a tail's end, word and size.
 }
-
-// The words that absorb some of these letters, and then those that absorb them all.
-fn EndIndex.fitting(self, hanging: [u8]) -> List<Size> {
-  var words = List<Size>(), at: Size = 0
-  for letter in hanging {
-    words.extend(@prefixes[at].whole_words)
-    at = @longer.get((at, letter)) else return words
-  }
-
-  words.extend(@prefixes[at].words)
-  words
-}
-
-pub type Index { ends: List<EndIndex> }
 
 pub fn Index.new(known: Vocabulary) -> Index {
-  Index { ends: End.all.map(end => EndIndex(known, end)) }
+  ends = End.all.map(end => EndIndex(known, end))
+  Index { distances: measure(ends), ends }
 }
 
-// What hangs once a word that fits has been cut opposite. `word` is in outward order.
-fn after(hanging: Overhang, word: [u8]) -> Overhang? {
-  if word.size < hanging.letters.size {
-    Overhang { end: hanging.end, letters: hanging.letters[word.size..] }
-  } else if word.size > hanging.letters.size {
-    Overhang { end: hanging.end.opposite(), letters: word[hanging.letters.size..] }
-  } else {
-    none
+// Works back from the closed inscription, nearest tails first, and meets each tail just once.
+fn measure(ends: [EndIndex]) -> List<List<List<Distance>>> {
+  // For each end and word, its letters as scanned for the words of that end and of the other.
+  own_scans = ends.map(index => index.letters.map(letters => index.scan(letters)))
+  facing_scans = End.all.map(end => {
+    ends[Int(end)].letters.map(letters => ends[Int(end.opposite())].scan(letters))
+  })
+
+  // The tails that have the same letters as a prefix at the opposite end, under that end and
+  // prefix.
+  var absorbed_by = Map<(End, Size), List<Tail>>(), found = List<Tail>()
+  var distances = ends.map(index => index.letters.map(letters => unmeasured(letters)))
+  for end in End.all {
+    facing = ends[Int(end.opposite())]
+    for word, scan in facing_scans[Int(end)] {
+      found.push(Tail { end, word, size: 0 })
+      facing.each_last_prefix(scan[scan.size - 1], prefix => {
+        tail = Tail { end, word, size: facing.prefixes[prefix].size }
+        absorbed_by.get_or_insert((end.opposite(), prefix), []).push(tail)
+      })
+    }
   }
-}
 
-// Whether any number of words can close an overhang. It goes along the letters once, so that a long
-// overhang isn't copied for each word that absorbs some of it. If not, it adds all that it met to
-// `dead_ends`, so that no later call goes through them again.
-fn Index.can_close(self, from: Overhang, edit dead_ends: Set<Overhang>) -> Bool {
-  var waiting: List<Overhang> = [from], seen = Set<Overhang>()
-  while waiting.pop() is some(hanging) {
-    end = hanging.end.opposite()
-    index = @ends[Int(end)]
-    var absorbed = Set<Int>.of([0])  // The counts of letters that whole words can absorb.
-    for at in 0..hanging.letters.size {
-      if not absorbed.has(at) { continue }
-      rest = hanging.letters[at..]
-      for word in index.fitting(rest) {
-        letters = index.letters[word]
-        if letters.size == rest.size { return true }
-        if letters.size < rest.size {
-          absorbed.add(at + letters.size)
-        } else {
-          next = Overhang { end, letters: letters[rest.size..] }
-          if not dead_ends.has(next) and seen.add(next) { waiting.push(next) }
-        }
+  while not found.is_empty() {
+    for tail in replace(edit found, []) {
+      end = Int(tail.end)
+      distance = one_further(distances[end][tail.word][tail.size])
+      passed = ends[end].letters[tail.word].size - tail.size
+
+      // This tail is what's left of a longer one, once a word has absorbed the letters between...
+      ends[Int(tail.end.opposite())].each_last_word(facing_scans[end][tail.word][passed], size => {
+        meet(Tail { ..tail, size: tail.size + size }, distance, edit distances, edit found)
+      })
+
+      // ...and what's left of its own word, once that has absorbed a whole tail.
+      for other in absorbed_by.swap_remove((tail.end, own_scans[end][tail.word][passed])) else [] {
+        meet(other, distance, edit distances, edit found)
       }
     }
   }
 
-  dead_ends.add_all(seen)
-  false
+  distances
 }
 
-// Cutting `word` at `end` leads to the place at position `to`.
-pub data Move { word: Size, end: End, to: Size }
+// The distances of these letters' tails, by size, before any ending has been found.
+fn unmeasured(letters: [u8]) -> List<Distance> {
+  List.filled_by(letters.size + 1, size => if size == 0 { 0 } else { dead_end })
+}
 
-// One overhang. `distance` is the fewest words that close it, or more than `reach` if none were
-// seen.
-pub data Place { moves: List<Move> = [], distance: Int = reach + 1 }
+fn meet(
+  tail: Tail,
+  distance: Distance,
+  edit distances: List<List<List<Distance>>>,
+  edit found: List<Tail>,
+) {
+  edit known = distances[Int(tail.end)][tail.word][tail.size]
+  if known == dead_end {
+    known = distance
+    found.push(tail)
+  }
+}
 
-// The positions of the closed inscription, and of the overhang that was explored.
+// The distances of an overhang's tails, by size.
+fn Index.measure_overhang(self, hanging: Overhang) -> List<Distance> {
+  end = Int(hanging.end.opposite())
+  facing = @ends[end]
+  scan = facing.scan(hanging.letters)
+  var distances = unmeasured(hanging.letters)
+  facing.each_last_prefix(scan[hanging.letters.size], prefix => {
+    size = facing.prefixes[prefix].size
+    for word in facing.prefixes[prefix].words {
+      left_over = @distances[end][word][facing.letters[word].size - size]
+      distances[size] = min(distances[size], one_further(left_over))
+    }
+  })
+
+  for size in 0..hanging.letters.size {
+    if distances[size] == dead_end { continue }
+    facing.each_last_word(scan[hanging.letters.size - size], absorbed => {
+      distances[size + absorbed] = min(distances[size + absorbed], one_further(distances[size]))
+    })
+  }
+
+  distances
+}
+
+// Cutting `word` at `end` leads to the place at position `to`, which is `distance` from an ending.
+pub data Move { word: Size, end: End, to: Size, distance: Distance }
+
+// One overhang, as the last `size` letters of a word, or of the origin if `word` is none.
+data Place { end: End, word: Size?, size: Size, moves: List<Move>? = none }
+
+// The positions of the closed inscription, and of the overhang that's being explored.
 pub const closed = 0
 pub const origin = 1
 
-// The origin has a move for every word that can lead to an ending, however far off. Other places
-// keep only moves toward an ending that's within reach.
-pub fn Index.explore(self, from: Overhang) -> List<Place> {
-  var places: List<Place> = [Place { distance: 0 }, Place {}]
-  var positions = Map<Overhang, Size>(), frontier: List<(Size, Overhang)> = [(origin, from)]
-  for _ in 0..reach {
-    for (at, hanging) in replace(edit frontier, []) {
-      end = hanging.end.opposite()
-      index = @ends[Int(end)]
-      for word in index.fitting(hanging.letters) {
-        var to: Size = closed
-        if after(hanging, index.letters[word]) is some(next) {
-          to = positions.get_or_insert(next, places.size)
-          if to == places.size {
-            places.push(Place {})
-            frontier.push((to, next))
-          }
-        }
-
-        places[at].moves.push(Move { word, end, to })
-      }
-    }
-  }
-
-  measure(edit places)
-  var dead_ends = Set<Overhang>()
-  places[origin].moves = places[origin].moves.filter(move => {
-    places[move.to].distance <= reach
-      or (after(from, @ends[Int(move.end)].letters[move.word]) is some(next)
-        and @can_close(next, edit dead_ends))
-  })
-
-  places
+// The places that a search has come to. Few of those in reach are ever visited, so a place's moves
+// are only worked out when they're asked for.
+pub type Chart {
+  index: read Index,
+  from: Overhang,
+  from_distances: List<Distance>,
+  places: List<Place>,
+  positions: Map<Overhang, Size> = Map(),
 }
 
-fn measure(edit places: List<Place>) {
-  var distances = places.map(place => place.distance)
-  for _ in 0..reach {
-    for at, place in places {
-      for move in place.moves { distances[at] = min(distances[at], distances[move.to] + 1) }
+pub fn Index.explore(self, from: Overhang) -> Chart {
+  start = Place { end: from.end, word: none, size: from.letters.size }
+  places: List<Place> = [Place { ..start, size: 0, moves: [] }, start]
+  Chart { index: self, from, from_distances: @measure_overhang(from), places }
+}
+
+// The origin has a move for every word that can lead to an ending, however far off. Other places
+// have only moves toward an ending that's within reach.
+pub fn Chart.moves(edit self, at: Size) -> edit List<Move> {
+  if @places[at].moves is none { @places[at].moves = @find_moves(at) }
+  @places[at].moves else panic("they have been found")
+}
+
+fn Chart.find_moves(edit self, at: Size) -> List<Move> {
+  place = copy @places[at]
+  end = place.end.opposite()
+  facing = @index.ends[Int(end)]
+  var moves = List<Move>()
+  for word in facing.fitting(@letters(place)) {
+    size = facing.letters[word].size
+    next = if size < place.size {
+      Place { ..place, size: place.size - size }
+    } else {
+      Place { end, word, size: size - place.size }
+    }
+
+    distance = @distance(next)
+    if distance < (if at == origin { dead_end } else { reach }) {
+      moves.push(Move { word, end, to: @position(next), distance })
     }
   }
 
-  for at in origin..places.size {
-    places[at].distance = distances[at]
-    if at != origin { places[at].moves.retain(move => distances[move.to] < reach) }
-  }
+  moves
+}
+
+fn Chart.letters(self, place: Place) -> [u8] {
+  word = place.word else return @from.letters.last_items(place.size)
+  @index.ends[Int(place.end)].letters[word].last_items(place.size)
+}
+
+fn Chart.distance(self, place: Place) -> Distance {
+  word = place.word else return @from_distances[place.size]
+  @index.distances[Int(place.end)][word][place.size]
+}
+
+// Places with the same letters at the same end share a position.
+fn Chart.position(edit self, place: Place) -> Size {
+  if place.size == 0 { return closed }
+  at = @positions.get_or_insert(Overhang { end: place.end, letters: @letters(place) }, @places.size)
+  if at == @places.size { @places.push(place) }
+  at
 }

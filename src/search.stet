@@ -4,7 +4,7 @@
 import fnv
 import random
 import ./grammar { Span, Stage, Step, neighbor_cost }
-import ./lookahead { Index, Move, Place, closed, origin, reach }
+import ./lookahead { Chart, Distance, Index, Move, closed, origin, reach }
 import ./plate { Plate }
 import ./vocabulary { Vocabulary }
 import ./word { Word }
@@ -70,8 +70,9 @@ pub fn Searcher.lines(self, plate: Plate, wanted_letters: Int) -> List<Line> {
     every word in line.words { @known.has(word) }
   }
 
-  search = Search.of(self, plate, wanted_letters) else return []
-  search.follow_up(search.places[origin].moves)
+  var chart = @index.explore(plate.overhang() else return [])
+  firsts = copy chart.moves(origin)
+  Search.of(self, plate, wanted_letters).follow_up(firsts, edit chart)
 }
 
 // Lines for the taught words, cheapest first, and then for his own. Each kind has its own effort,
@@ -84,13 +85,14 @@ pub fn Searcher.lines_taught_first(self, plate: Plate, wanted_letters: Int) -> L
 
   claim is_taught_first(@known, result)
 
-  search = Search.of(self, plate, wanted_letters) else return []
-  firsts = search.places[origin].moves
+  var chart = @index.explore(plate.overhang() else return [])
+  search = Search.of(self, plate, wanted_letters)
+  firsts = copy chart.moves(origin)
   taught = firsts.filter(first => @known.is_taught(search.word(first.word)))
   var own = firsts.filter(first => not @known.is_taught(search.word(first.word)))
   if taught.size >= min_endings { own.retain(first => first.to == closed) }
-  taught_lines = search.follow_up(taught)
-  own_lines = search.follow_up(own)
+  taught_lines = search.follow_up(taught, edit chart)
+  own_lines = search.follow_up(own, edit chart)
   prove every line in taught_lines { @known.is_taught(line.words[0]) }
   prove every line in own_lines { not @known.is_taught(line.words[0]) }
   taught_lines + own_lines
@@ -107,7 +109,6 @@ pub spec fn is_taught_first(known: Vocabulary, lines: [Line]) -> Bool {
 
 type Search {
   searcher: read Searcher,
-  places: List<Place>,
   starts: List<Path>,
   used: Set<List<u8>>,
   leftmost: [u8],
@@ -115,13 +116,10 @@ type Search {
   wanted_letters: Int,
 }
 
-// Returns none if the plate is closed.
-fn Search.of(searcher: Searcher, plate: Plate, wanted_letters: Int) -> Search? {
-  hanging = try plate.overhang()
+fn Search.of(searcher: Searcher, plate: Plate, wanted_letters: Int) -> Search {
   spans = grammar.spans(plate.words.map(word => grammar.steps(searcher.known.senses(word))))
   Search {
     searcher,
-    places: searcher.index.explore(hanging),
     starts: spans.map(span => Path { span }),
     used: Set.of(plate.words.map(word => word.letters)),
     leftmost: plate.words[0].letters,
@@ -131,7 +129,7 @@ fn Search.of(searcher: Searcher, plate: Plate, wanted_letters: Int) -> Search? {
 }
 
 // A line for each of these first moves, as far as his effort goes, cheapest first.
-fn Search.follow_up(self, firsts: [Move]) -> List<Line> {
+fn Search.follow_up(self, firsts: [Move], edit chart: Chart) -> List<Line> {
   claim every line in result {
     every word in line.words { @searcher.known.has(word) }
   }
@@ -145,7 +143,7 @@ fn Search.follow_up(self, firsts: [Move]) -> List<Line> {
   for at in List.filled_by(firsts.size, at => at).sorted_by(at => promises[at]) {
     is_spent = endings >= min_endings and @searcher.max_effort is some(most) and effort > most
     if is_spent and firsts[at].to != closed { continue }
-    line = @best_line(firsts[at], edit effort)
+    line = @best_line(firsts[at], edit chart, edit effort)
     if line.cost is not none { endings += 1 }
     found.push((line, at))
   }
@@ -157,6 +155,7 @@ fn Search.follow_up(self, firsts: [Move]) -> List<Line> {
 data Path {
   span: Span,
   place: Size = origin,
+  distance: Distance = 0,  // That of its place, once it has moved.
   words: [Size; reach] = [0; reach],
   size: Size = 0,
   letters: Size = 0,
@@ -180,7 +179,7 @@ fn Search.first_promise(self, first: Move) -> Int {
 }
 
 // Adds to `effort` the number of later moves that it tries.
-fn Search.best_line(self, first: Move, edit effort: Int) -> Line {
+fn Search.best_line(self, first: Move, edit chart: Chart, edit effort: Int) -> Line {
   claim every word in result.words { @searcher.known.has(word) }
   claim result.words[0] == @word(first.word)
 
@@ -191,8 +190,9 @@ fn Search.best_line(self, first: Move, edit effort: Int) -> Line {
       if depth == 0 {
         @follow(path, first, edit reached, edit best)
       } else {
-        effort += @places[path.place].moves.size
-        for move in @places[path.place].moves { @follow(path, move, edit reached, edit best) }
+        moves = chart.moves(path.place)
+        effort += moves.size
+        for move in moves { @follow(path, move, edit reached, edit best) }
       }
     }
 
@@ -214,7 +214,7 @@ fn Search.follow(
   edit reached: Map<(Size, Stage, Stage), Path>,
   edit best: Path?,
 ) {
-  if path.size + 1 + @places[move.to].distance > reach { return }
+  if path.size + 1 + move.distance > reach { return }
   moved = @moved(path, move)
   for step in @searcher.steps[move.word] {
     next = Path { ..moved, span: moved.span.extended(move.end, step) }
@@ -234,6 +234,7 @@ fn Search.moved(self, path: Path, move: Move) -> Path {
   var next = Path {
     ..path,
     place: move.to,
+    distance: move.distance,
     size: path.size + 1,
     letters: path.letters + letters.size,
   }
@@ -269,7 +270,7 @@ fn Search.final_cost(self, path: Path) -> Int {
 // A guess at what a path will cost once it's closed.
 fn Search.promise(self, path: Path) -> Int {
   path.span.cost
-    + @places[path.place].distance * word_cost
+    + path.distance * word_cost
     + min(path.span.left.begin_cost, unfinished_cost)
     + min(path.span.right.end_cost, unfinished_cost)
 }

@@ -160,6 +160,11 @@ def teach_a_long_word():
     [taught, offer], _ = run([f"/teach {word}", word[::-1]])
     assert taught.startswith("He learns 1 word.") and "He answers" in offer and check(offer)
 
+    # Each tail of this word is also a prefix of it, so matching them one by one would take minutes.
+    [taught, offer], seconds = run(["/teach " + "a" * 200_000, "wolf"])
+    assert taught.startswith("He learns 1 word.") and not check(offer)
+    assert seconds < seconds_for_a_turn(), seconds
+
 
 time_first_offers()
 time_long_words_of_two_letters()
