@@ -4,7 +4,7 @@
 import fnv
 import random
 import ./grammar { Span, Stage, Step, neighbor_cost }
-import ./lookahead { Chart, Distance, Index, Move, closed, origin, reach }
+import ./lookahead { Chart, Index, Move, closed, origin, reach }
 import ./plate { Plate }
 import ./vocabulary { Vocabulary }
 import ./word { Word }
@@ -155,12 +155,22 @@ fn Search.follow_up(self, firsts: [Move], edit chart: Chart) -> List<Line> {
 data Path {
   span: Span,
   place: Size = origin,
-  distance: Distance = 0,  // That of its place, once it has moved.
   words: [Size; reach] = [0; reach],
   size: Size = 0,
   letters: Size = 0,
   leftmost: Size? = none,
   rightmost: Size? = none,
+}
+
+data Ending { path: Path, cost: Int }
+
+// A move from the path at position `from` in the beam. There may be thousands for each place in the
+// next beam, so only those that get one are made into paths.
+data Candidate { from: Size, move: Move, span: Span }
+
+// Candidates with the same key can go on in the same ways.
+fn Candidate.key(self) -> Int {
+  (@move.to * Stage.all.size + Int(@span.left)) * Stage.all.size + Int(@span.right)
 }
 
 fn Search.word(self, word: Size) -> read Word { @searcher.known.entries[word].word }
@@ -169,9 +179,9 @@ fn Search.word(self, word: Size) -> read Word { @searcher.known.entries[word].wo
 fn Search.first_promise(self, first: Move) -> Int {
   var least = Int.max_value()
   for start in @starts {
-    moved = @moved(start, first)
+    moved = Span { ..start.span, cost: start.span.cost + @move_cost(start, first) }
     for step in @searcher.steps[first.word] {
-      least = min(least, @promise(Path { ..moved, span: moved.span.extended(first.end, step) }))
+      least = min(least, promise(moved.extended(first.end, step), first))
     }
   }
 
@@ -183,79 +193,87 @@ fn Search.best_line(self, first: Move, edit chart: Chart, edit effort: Int) -> L
   claim every word in result.words { @searcher.known.has(word) }
   claim result.words[0] == @word(first.word)
 
-  var beam = copy @starts, best: Path? = none
+  var beam = copy @starts, best: Ending? = none, reached = Map<Int, Candidate>()
   for depth in 0..reach {
-    var reached = Map<(Size, Stage, Stage), Path>()
-    for path in beam {
+    reached.clear()
+    for from, path in beam {
       if depth == 0 {
-        @follow(path, first, edit reached, edit best)
+        @follow(beam, from, [first], edit reached, edit best)
       } else {
         moves = chart.moves(path.place)
         effort += moves.size
-        for move in moves { @follow(path, move, edit reached, edit best) }
+        @follow(beam, from, moves, edit reached, edit best)
       }
     }
 
-    beam = reached.values()
-    beam.sort_by_int(path => @promise(path))
-    beam.truncate(beam_width)
+    var candidates = reached.values()
+    candidates.sort_by_int(next => promise(next.span, next.move))
+    beam =
+      candidates.first_items(beam_width).map(next => @moved(beam[next.from], next.move, next.span))
   }
 
-  path = best else return Line { words: [@word(first.word)], cost: none }
-  words: List<Size> = [first.word] + path.words[1..path.size]
-  Line { words: words.map(word => @word(word)), cost: @final_cost(path) }
+  ending = best else return Line { words: [@word(first.word)], cost: none }
+  words: List<Size> = [first.word] + ending.path.words[1..ending.path.size]
+  Line { words: words.map(word => @word(word)), cost: ending.cost }
 }
 
-// Makes the move in each way that its word can be read, and keeps the cheapest paths.
+// Makes each move in each way that its word can be read, and keeps the cheapest.
 fn Search.follow(
   self,
-  path: Path,
-  move: Move,
-  edit reached: Map<(Size, Stage, Stage), Path>,
-  edit best: Path?,
+  beam: [Path],
+  from: Size,
+  moves: [Move],
+  edit reached: Map<Int, Candidate>,
+  edit best: Ending?,
 ) {
-  if path.size + 1 + move.distance > reach { return }
-  moved = @moved(path, move)
-  for step in @searcher.steps[move.word] {
-    next = Path { ..moved, span: moved.span.extended(move.end, step) }
-    if best is some(found) and next.span.cost >= @final_cost(found) { continue }
-    if move.to != closed {
-      edit rival = reached.get_or_insert((next.place, next.span.left, next.span.right), next)
-      if next.span.cost < rival.span.cost { rival = next }
-    } else if best is not some(found) or @final_cost(next) < @final_cost(found) {
-      best = next
+  path = beam[from]
+  for move in moves {
+    to_beat = best?.cost else Int.max_value()
+    if path.span.cost + word_cost >= to_beat { return }
+    if path.size + 1 + move.distance > reach { continue }
+    moved = Span { ..path.span, cost: path.span.cost + @move_cost(path, move) }
+    for step in @searcher.steps[move.word] {
+      span = moved.extended(move.end, step)
+      if span.cost >= to_beat { continue }
+      if move.to != closed {
+        next = Candidate { from, move, span }
+        edit rival = reached.get_or_insert(next.key(), next)
+        if span.cost < rival.span.cost { rival = next }
+      } else {
+        finished = @moved(path, move, span)
+        cost = @final_cost(finished)
+        if best is not some(found) or cost < found.cost { best = Ending { path: finished, cost } }
+      }
     }
   }
 }
 
-// The path after a move, with the costs that don't depend on how its word is read.
-fn Search.moved(self, path: Path, move: Move) -> Path {
+// The costs of a move that don't depend on how its word is read.
+fn Search.move_cost(self, path: Path, move: Move) -> Int {
   letters = @word(move.word).letters
+  var cost = word_cost + @searcher.whims[move.word]
+  if @used.has(letters) or path.words[..path.size].has(move.word) {
+    cost += if letters.size <= 2 { repeated_short_word_cost } else { repeat_cost }
+  }
+
+  cost + match move.end {
+    :left => neighbor_cost(letters, @letters_or(path.leftmost, @leftmost))
+    :right => neighbor_cost(@letters_or(path.rightmost, @rightmost), letters)
+  }
+}
+
+// The path after a move, which gives it this span.
+fn Search.moved(self, path: Path, move: Move, span: Span) -> Path {
   var next = Path {
     ..path,
+    span,
     place: move.to,
-    distance: move.distance,
     size: path.size + 1,
-    letters: path.letters + letters.size,
+    letters: path.letters + @word(move.word).letters.size,
   }
 
   next.words[path.size] = move.word
-  next.span.cost += word_cost + @searcher.whims[move.word]
-  if @used.has(letters) or path.words[..path.size].has(move.word) {
-    next.span.cost += if letters.size <= 2 { repeated_short_word_cost } else { repeat_cost }
-  }
-
-  match move.end {
-    :left => {
-      next.span.cost += neighbor_cost(letters, @letters_or(path.leftmost, @leftmost))
-      next.leftmost = move.word
-    }
-    :right => {
-      next.span.cost += neighbor_cost(@letters_or(path.rightmost, @rightmost), letters)
-      next.rightmost = move.word
-    }
-  }
-
+  if move.end == :left { next.leftmost = move.word } else { next.rightmost = move.word }
   next
 }
 
@@ -267,10 +285,10 @@ fn Search.final_cost(self, path: Path) -> Int {
   path.span.closed_cost() + max(@wanted_letters - path.letters, 0)
 }
 
-// A guess at what a path will cost once it's closed.
-fn Search.promise(self, path: Path) -> Int {
-  path.span.cost
-    + path.distance * word_cost
-    + min(path.span.left.begin_cost, unfinished_cost)
-    + min(path.span.right.end_cost, unfinished_cost)
+// A guess at what a path will cost once it's closed, given its last move and its span after that.
+fn promise(span: Span, move: Move) -> Int {
+  span.cost
+    + move.distance * word_cost
+    + min(span.left.begin_cost, unfinished_cost)
+    + min(span.right.end_cost, unfinished_cost)
 }

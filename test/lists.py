@@ -47,9 +47,9 @@ def teach(words):
 
 
 def seconds_for_a_turn():
-    # The three seconds are for an optimized build, where this offer takes 3/8 of a second with no
-    # taught words. The build that scripts get is about three times as slow, so it's judged by that.
-    return max(3, 8 * run(["as"])[1])
+    # The three seconds are for an optimized build, where this offer takes 1/4 of a second with no
+    # taught words. The build that scripts get is two or three times as slow, so it's judged by that.
+    return max(3, 12 * run(["as"])[1])
 
 
 def time_first_offers():
