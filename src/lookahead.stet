@@ -49,7 +49,7 @@ fn measure(ends: [EndIndex]) -> List<List<List<Distance>>> {
     for word, scan in facing_scans[Int(end)] {
       found.push(Tail { end, word, size: 0 })
       facing.each_last_prefix(scan[scan.size - 1], prefix => {
-        tail = Tail { end, word, size: facing.prefixes[prefix].size }
+        tail = Tail { end, word, size: facing.size(prefix) }
         absorbed_by.get_or_insert((end.opposite(), prefix), []).push(tail)
       })
     }
@@ -101,8 +101,8 @@ fn Index.measure_overhang(self, hanging: Overhang) -> List<Distance> {
   scan = facing.scan(hanging.letters)
   var distances = unmeasured(hanging.letters)
   facing.each_last_prefix(scan[hanging.letters.size], prefix => {
-    size = facing.prefixes[prefix].size
-    for word in facing.prefixes[prefix].words {
+    size = facing.size(prefix)
+    for word in facing.words(prefix) {
       left_over = @distances[end][word][facing.letters[word].size - size]
       distances[size] = min(distances[size], one_further(left_over))
     }
