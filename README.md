@@ -48,7 +48,20 @@ That starts with the lists that a file gives, and `/undo` can't take those back.
 
 He leaves any other file untouched, and asks for another name. So to add to saved lists, start with `--words`. He can't write a file that he can't read, or something like a folder or a pipe. A file is replaced whole or not at all.
 
-With 10,000 taught words, the slowest turns that we found take a little over a second for words like English ones, and about 2.5 seconds for contrived ones. Where thousands of words fit, he follows up only the most promising, so he may miss the ending that reads best.
+With 10,000 taught words, a turn takes under three seconds. A full dictionary is slower. Where thousands of words fit, he follows up only the most promising, so he may miss the ending that reads best. These are the slowest lists that we know, measured on one core. A short first offer is the slowest turn, and a change to the lists takes about as long as starting.
+
+| Taught words | Seconds to start | Then, for the slowest first offer |
+|-|-|-|
+| 10,000 like English ones | under 0.1 | 0.9 |
+| 10,000 random ones of a and s, 5 to 100 letters long | 0.3 | 0.7 |
+| 10,000 of a and s, 14 letters long | 0.1 | 1.5 |
+| The 510 shortest of a and s, and 9,490 like "asas...sasa" | 0.1 | 1.6 |
+| 10,000 short palindromes of a and s | 0.1 | 1.8 |
+| 10,000 random ones of a and s, 5 to 1,000 letters long | 2 | 0.4 |
+| A dictionary of 100,000 made-up words | 0.5 | 1.5 |
+| A dictionary of 370,000, which needs 900 MB | 2.6 | 3 to 4 |
+
+Longer words take longer to start with, so 10,000 words of thousands of letters each would take over three seconds.
 
 ## What's proved
 **The plate**
@@ -103,7 +116,7 @@ src/game.tests checks every reply of generated games against a plain model of th
 - That the taught words, as `/words` lists them, get the first places, with the far-off ones last among them, and that a word that closes takes fifth place if need be.
 - That each ending printed by `/hint` reads the same backward and contains the plate.
 - That a change counts the words that changed, and isn't a turn if none did, and that `/words` spells and orders them rightly.
-- That a first offer, which is the slowest kind of turn, is quick enough with 10,000 taught words, and so is teaching them.
+- That a first offer, which is the slowest kind of turn, is quick enough with 10,000 taught words, of each kind above up to 100 letters and of other drawn shapes, and so is teaching them.
 
 Other tests check:
 - That a kept file gives back the same lists, and that a failing disk or a power cut leaves the old file or the whole new one.

@@ -32,6 +32,10 @@ def every_word(alphabet, size):
     return ["".join(word) for word in itertools.product(alphabet, repeat=size)][:SIZE]
 
 
+def shortest_words(count):
+    return [word for size in range(1, 14) for word in every_word("as", size)][:count]
+
+
 def syllables():
     rng, words = random.Random(1), {}
     while len(words) < SIZE:
@@ -59,6 +63,10 @@ def time_first_offers():
         (syllables(), "as"),  # These are much like English.
         (every_word("aeiostrnld", 4), "as"),  # These all fit each other.
         ([f"q{word}q" for word in every_word(string.ascii_lowercase, 3)], "qz"),  # Dead ends.
+        # These are the slowest known, and README.md gives their times.
+        (every_word("as", 14), "aaaaas"),
+        (shortest_words(510) + [f"asas{word}sasa" for word in shortest_words(9490)], "sass a"),
+        ([word + word[::-1] for word in shortest_words(SIZE)], "aaaaas"),
     ]:
         [reply], seconds = run([offer], *teach(words))
         check(reply)
