@@ -28,7 +28,7 @@
 - He makes at most five proposals: taught words with an ending in sight, then taught words whose ending is more than eight words off, then his own. Each kind is in his order of taste. A taught word that leads to no ending at all isn't proposed, by rule 3.
 - If some word would close the inscription and none of the first five does, the first that does takes fifth place.
 - He proposes words of his own whose ending is more than eight words off only if no word, taught or not, has one in sight. Of any word that far off, he says that there's no ending in sight.
-- `/hint` skips a proposal with no ending in sight, and its number. `/finish` cuts the first ending that `/hint` shows. So if far-off taught words take all five places, there's no ending to show or cut, even if a word of his own has one.
+- `/hint` skips a proposal with no ending in sight, and its number. `/finish` cuts only what `/hint` shows, and takes the first of those endings. So if far-off taught words take all five places, there's no ending to show or cut, even if a word of his own has one.
 - He would rather not close an inscription until it has 26 letters, or 26 more than when it last closed.
 - A closed inscription can be built on. He chooses the end, unless the player does.
 - He sets the punctuation, and the capitals of his own words, by his own reading, and they may change as words are added. "Greek", "Latin" and "Roman" always have theirs. He guesses what an unknown word is from its shape, and takes a capitalized one for a name.
