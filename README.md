@@ -82,7 +82,7 @@ Longer words take longer to start with, so 10,000 words of thousands of letters 
 - His vocabulary is exactly his own words and the taught ones, less those that are banned or forgotten. If a word has been both taught and banned, the later command decides. That holds however it's capitalized, and after an undo.
 
 **Your files**
-- Only `/keep` writes a file. It does so only after reading that file, and finding it missing, empty, or holding a text that he may replace.
+- Files are written in just one place, which `/keep` uses. It writes only after reading that file, and finding it missing, empty, or holding a text that he may replace.
 - Those texts are the ones that `/keep` has written, and the one that `--words` read if it has no `#` and no line of it was counted as skipped. That the game hands them on from its start and from turn to turn, and that he does write when he may, are only tested.
 
 **The engraver**

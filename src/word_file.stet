@@ -67,6 +67,10 @@ pub fn Keeper.save(edit self, name: Str, kept: Lists) {
     @replaceable.has(held) == (earlier.has(held) or (succeeds and held == text(kept).bytes))
   }
 
+  claim if succeeds {
+    any Snapshot.replace_if_unchanged(_, _, written, _) returned _ { written == text(kept).bytes }
+  }
+
   path = system.any_path(name)
   bytes = text(kept).into_bytes()
   @read_replaceable(path)
