@@ -1,7 +1,7 @@
 # Notes
 
 ## Open questions about the spec
-- Do the three seconds for 10,000 taught words hold for words of any length? They can't quite, since he has to go through every letter at the start. Words of up to 1,000 letters take 2 seconds, and longer ones take more.
+- Are the three seconds for 10,000 taught words meant for words of any length? They're met on every list that we know with words of up to 100 letters, as the ticket's are. But he has to go through every letter, so some lists of far longer words take more, and README.md gives their times. He doesn't refuse such words.
 
 ## Rules that must always hold
 1. Every finished inscription reads the same backward, ignoring spaces and punctuation.
@@ -46,4 +46,4 @@
 - `/keep` goes by a file's bytes and not by its name, so it may replace a copy of a text that it kept. A `/keep` that failed wrote no text, for this purpose. A file that changes while he's replacing it holds something else.
 - The lines of a `--words` file apply in order, and can't be undone. A line that isn't blank, bare words, `/teach`, `/ban` or `/nonames` is skipped whole and counted, as is one that an offer would complain of.
 - With both lists empty he plays as he did before there were lists. So a bare "words" or "nonames" is an offer, with no reminder of the command.
-- With 10,000 taught words of up to 1,000 letters, however they fit each other, starting and each ordinary turn take under three seconds. To that end, once he has been taught any word, he follows up only the most promising words where very many fit. He still makes five proposals if he can, and one closes if any word would. No taught word loses its place to one of his own that way.
+- With 10,000 taught words, however they fit each other, starting and each ordinary turn take under three seconds. To that end, once he has been taught any word, he follows up only the most promising words where very many fit. He still makes five proposals if he can, and one closes if any word would. No taught word loses its place to one of his own that way.

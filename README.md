@@ -48,7 +48,7 @@ That starts with the lists that a file gives, and `/undo` can't take those back.
 
 He leaves any other file untouched, and asks for another name. So to add to saved lists, start with `--words`. He can't write a file that he can't read, or something like a folder or a pipe. A file is replaced whole or not at all.
 
-With 10,000 taught words, a turn takes under three seconds. A full dictionary is slower. Where thousands of words fit, he follows up only the most promising, so he may miss the ending that reads best. These are the slowest lists that we know, measured on one core. A short first offer is the slowest turn, and a change to the lists takes about as long as starting.
+With 10,000 taught words of up to 100 letters, every turn that we have timed takes under three seconds. A full dictionary is slower, and so are some lists of far longer words. Where thousands of words fit, he follows up only the most promising, so he may miss the ending that reads best. This table has the slowest lists that we know of each kind, measured on one core. A short first offer is the slowest turn, and a change to the lists takes about as long as starting.
 
 | Taught words | Seconds to start | Then, for the slowest first offer |
 |-|-|-|
@@ -57,11 +57,10 @@ With 10,000 taught words, a turn takes under three seconds. A full dictionary is
 | 10,000 of a and s, 14 letters long | 0.1 | 1.5 |
 | The 510 shortest of a and s, and 9,490 like "asas...sasa" | 0.1 | 1.6 |
 | 10,000 short palindromes of a and s | 0.1 | 1.8 |
-| 10,000 random ones of a and s, 5 to 1,000 letters long | 2 | 0.4 |
+| 10,000 of up to 300 letters, nearly all of them a | 1.5 | 2.2 |
+| 10,000 of up to 1,000 letters, nearly all of them a | 11 | 4.2 |
 | A dictionary of 100,000 made-up words | 0.5 | 1.5 |
 | A dictionary of 370,000, which needs 900 MB | 2.6 | 3 to 4 |
-
-Longer words take longer to start with, so 10,000 words of thousands of letters each would take over three seconds.
 
 ## What's proved
 **The plate**
