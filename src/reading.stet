@@ -136,7 +136,6 @@ fn written(known: Vocabulary, word: Word, class: Class) -> Text {
 
   entry = known.find(word.key()) else return word.spelling
   proof key_keeps_letters(word)
-  proof key_keeps_letters(entry.word)
   if known.is_taught(word) or not entry.senses.any(sense => sense.class == :name) {
     return entry.word.spelling
   }

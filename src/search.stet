@@ -93,7 +93,11 @@ pub fn Searcher.lines_taught_first(self, plate: Plate, wanted_letters: Int) -> L
   if taught.size >= min_endings { own.retain(first => first.to == closed) }
   taught_lines = search.follow_up(taught, edit chart)
   own_lines = search.follow_up(own, edit chart)
+
+  // The first part has only taught words...
   prove every line in taught_lines { @known.is_taught(line.words[0]) }
+
+  // ...and the second has none.
   prove every line in own_lines { not @known.is_taught(line.words[0]) }
   taught_lines + own_lines
 }
