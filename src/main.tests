@@ -3,15 +3,27 @@ import server/scenarios {
   CommandResult, HostProcess, becomes_true, read_file, run_command, start_command, write_file,
 }
 
-// What the program prints for these lines.
-fn play(input: Str, seed: Int = 1) -> Text {
-  var output = ""
-  scenarios.run(main, autostart: false, () => {
-    result = run_command("--seed {seed}", input: input)
-    expect (result.exit_code, result.stderr) == (0, "")
-    output = result.stdout
-  })
+// Runs a scene on a machine whose disk starts with these files, each a name and what it holds.
+fn on_machine(files: [(Str, [u8])], scene: fn()) {
+  scenarios.run(main, autostart: false, files: files, scene)
+}
 
+// What one run in a scene prints. It has to succeed, with just this warning.
+fn run(options: Str, input: Str, warning: Str = "") -> Text {
+  result = run_command(options, input: input)
+  expect (result.exit_code, result.stderr) == (0, warning)
+  result.stdout
+}
+
+// What the program prints for these lines, on a machine of its own. `words` is a file for --words.
+fn play(input: Str, seed: Int = 1, words: (Str, Str)? = none, warning: Str = "") -> Text {
+  var options = "--seed {seed}", files = List<(Str, [u8])>(), output = ""
+  if words is some((name, text)) {
+    options += " --words {name}"
+    files.push((name, text.bytes))
+  }
+
+  on_machine(files, () => { output = run(options, input, warning) })
   output
 }
 
@@ -323,36 +335,25 @@ test "a file gives the first lists, and /keep writes one that gives them back" w
     Taught (3): Crete, rete, zebu
     Banned (3): Nita, rat, well
     """
-  scenarios.run(
-    main,
-    autostart: false,
-    files: [("mine.txt", mine), ("kept.txt", "stale\n")],
-    () => {
-      expect run_command("--seed 1 --words mine.txt", input: input) == CommandResult {
-        stdout: sitting(replies),
-        stderr: "inscription: mine.txt: skipped 2 lines\n",
-      }
+  warning = "inscription: mine.txt: skipped 2 lines\n"
+  on_machine([("mine.txt", mine), ("kept.txt", "stale\n")], () => {
+    expect run("--seed 1 --words mine.txt", input, warning) == sitting(replies)
+    expect read_file("mine.txt") == mine
+    expect run("--seed 1 --words kept.txt", "/words\n") == sitting("Taught (0):\nBanned (0):")
 
-      expect read_file("mine.txt") == mine
-      expect run_command("--seed 1 --words kept.txt", input: "/words\n")
-        == CommandResult { stdout: sitting("Taught (0):\nBanned (0):") }
-
-      _ = run_command("--words mine.txt", input: input.replace("kept.txt", "new.txt"))
-      expect run_command("--seed 1 --words new.txt", input: "/words\n")
-        == CommandResult { stdout: sitting("Taught (2): rete, zebu\nBanned (3): Nita, rat, well") }
-    },
-  )
-}
-
-test "a file may have a byte-order mark, CR LF and no last newline" with scenarios {
-  scenarios.run(main, autostart: false, files: [("w", "\u{feff}zebu\r\n\r\n/ban rat")], () => {
-    expect run_command("--words w", input: "/words")
-      == CommandResult { stdout: sitting("Taught (1): zebu\nBanned (1): rat") }
+    _ = run("--words mine.txt", input.replace("kept.txt", "new.txt"), warning)
+    expect run("--seed 1 --words new.txt", "/words\n")
+      == sitting("Taught (2): rete, zebu\nBanned (3): Nita, rat, well")
   })
 }
 
+test "a file may have a byte-order mark, CR LF and no last newline" with scenarios {
+  expect play("/words", words: ("w", "\u{feff}zebu\r\n\r\n/ban rat"))
+    == sitting("Taught (1): zebu\nBanned (1): rat")
+}
+
 test "a file that can't be read is named, and nothing else is printed" with scenarios {
-  scenarios.run(main, autostart: false, files: [("folder/w", "")], () => {
+  on_machine([("folder/w", "")], () => {
     expect run_command("--words absent.txt", input: "wolf\n") == CommandResult {
       exit_code: 1,
       stderr: "inscription: \"absent.txt\": no such file or folder\n",
@@ -363,31 +364,59 @@ test "a file that can't be read is named, and nothing else is printed" with scen
   })
 }
 
+const wolf_plate = """
+      ... Wolf |flow[s]
+
+  Hanging on the right: S. The left end wants -S
+  """
+
+const wolf_screen = """
+  {wolf_plate}
+  He proposes:
+    1. his        leaves HI on the left, 3 words from an ending
+    2. its        leaves IT on the left, 3 words from an ending
+    3. rots       leaves ROT on the left, 3 words from an ending
+    4. wars       leaves WAR on the left, 3 words from an ending
+    5. wades      leaves WADE on the left, 3 words from an ending
+  """
+
+const wolf_screen_with_thomas = """
+  {wolf_plate}
+  He proposes:
+    1. Thomas     leaves THOMA on the left, 4 words from an ending
+    2. his        leaves HI on the left, 3 words from an ending
+    3. its        leaves IT on the left, 3 words from an ending
+    4. rots       leaves ROT on the left, 3 words from an ending
+    5. wars       leaves WAR on the left, 3 words from an ending
+  """
+
+const reply_to_wolf = """
+  He answers on the right: "flows".
+
+  {wolf_screen}
+  """
+
+const reply_to_thomas = """
+  He answers on the right: "am oh Tod".
+
+      ... Thomas. Wolf |flows. Am? Oh, T[od]
+
+  Hanging on the right: OD. The left end wants -DO
+  He proposes:
+    1. do         closes the inscription
+    2. redo       leaves RE on the left, 3 words from an ending
+    3. ado        leaves A on the left, 5 words from an ending
+    4. undo       leaves UN on the left, 4 words from an ending
+    5. dodo       leaves DO on the left, 7 words from an ending
+  """
+
 test "a taught word that fits is proposed first, until it's taken back" with scenarios {
   replies = """
-    He answers on the right: "flows".
-
-        ... Wolf |flow[s]
-
-    Hanging on the right: S. The left end wants -S
-    He proposes:
-      1. his        leaves HI on the left, 3 words from an ending
-      2. its        leaves IT on the left, 3 words from an ending
-      3. rots       leaves ROT on the left, 3 words from an ending
-      4. wars       leaves WAR on the left, 3 words from an ending
-      5. wades      leaves WADE on the left, 3 words from an ending
+    {reply_to_wolf}
 
     He learns 2 words.
 
-        ... Wolf |flow[s]
-
-    Hanging on the right: S. The left end wants -S
-    He proposes:
-      1. Thomas     leaves THOMA on the left, 4 words from an ending
-      2. his        leaves HI on the left, 3 words from an ending
-      3. its        leaves IT on the left, 3 words from an ending
-      4. rots       leaves ROT on the left, 3 words from an ending
-      5. wars       leaves WAR on the left, 3 words from an ending
+    {wolf_screen_with_thomas}
 
     He has these endings in mind:
       1. Thomas     Do Thomas! Wolf flows. Am? Oh, Tod.
@@ -396,41 +425,15 @@ test "a taught word that fits is proposed first, until it's taken back" with sce
       4. rots       Space rots. Wolf flows to recaps.
       5. wars       Delia wars. Wolf flows. Ra wailed.
 
-    He answers on the right: "am oh Tod".
-
-        ... Thomas. Wolf |flows. Am? Oh, T[od]
-
-    Hanging on the right: OD. The left end wants -DO
-    He proposes:
-      1. do         closes the inscription
-      2. redo       leaves RE on the left, 3 words from an ending
-      3. ado        leaves A on the left, 5 words from an ending
-      4. undo       leaves UN on the left, 4 words from an ending
-      5. dodo       leaves DO on the left, 7 words from an ending
+    {reply_to_thomas}
 
     He burnishes the last turn away.
 
-        ... Wolf |flow[s]
-
-    Hanging on the right: S. The left end wants -S
-    He proposes:
-      1. Thomas     leaves THOMA on the left, 4 words from an ending
-      2. his        leaves HI on the left, 3 words from an ending
-      3. its        leaves IT on the left, 3 words from an ending
-      4. rots       leaves ROT on the left, 3 words from an ending
-      5. wars       leaves WAR on the left, 3 words from an ending
+    {wolf_screen_with_thomas}
 
     He burnishes the last turn away.
 
-        ... Wolf |flow[s]
-
-    Hanging on the right: S. The left end wants -S
-    He proposes:
-      1. his        leaves HI on the left, 3 words from an ending
-      2. its        leaves IT on the left, 3 words from an ending
-      3. rots       leaves ROT on the left, 3 words from an ending
-      4. wars       leaves WAR on the left, 3 words from an ending
-      5. wades      leaves WADE on the left, 3 words from an ending
+    {wolf_screen}
     """
   expect play("wolf\n/teach Thomas zebu\n/hint\n1\n/undo\n/undo\n", seed: 3) == sitting(replies)
 }
@@ -507,29 +510,9 @@ test "taught words go in his order of taste, and /finish cuts the first one's en
 
 test "his own word that closes takes fifth place, and its number cuts it" with scenarios {
   replies = """
-    He answers on the right: "flows".
+    {reply_to_wolf}
 
-        ... Wolf |flow[s]
-
-    Hanging on the right: S. The left end wants -S
-    He proposes:
-      1. his        leaves HI on the left, 3 words from an ending
-      2. its        leaves IT on the left, 3 words from an ending
-      3. rots       leaves ROT on the left, 3 words from an ending
-      4. wars       leaves WAR on the left, 3 words from an ending
-      5. wades      leaves WADE on the left, 3 words from an ending
-
-    He answers on the right: "am oh Tod".
-
-        ... Thomas. Wolf |flows. Am? Oh, T[od]
-
-    Hanging on the right: OD. The left end wants -DO
-    He proposes:
-      1. do         closes the inscription
-      2. redo       leaves RE on the left, 3 words from an ending
-      3. ado        leaves A on the left, 5 words from an ending
-      4. undo       leaves UN on the left, 4 words from an ending
-      5. dodo       leaves DO on the left, 7 words from an ending
+    {reply_to_thomas}
 
     He learns 6 words.
 
@@ -599,9 +582,7 @@ test "a file's words are taught ones, and a word whose ban is lifted isn't" with
   replies = """
     He answers on the right: "flows".
 
-        ... Wolf |flow[s]
-
-    Hanging on the right: S. The left end wants -S
+    {wolf_plate}
     He proposes:
       1. Silas      leaves SILA on the left, 3 words from an ending
       2. Texas      leaves TEXA on the left, 5 words from an ending
@@ -611,9 +592,7 @@ test "a file's words are taught ones, and a word whose ban is lifted isn't" with
 
     He gives up 1 word.
 
-        ... Wolf |flow[s]
-
-    Hanging on the right: S. The left end wants -S
+    {wolf_plate}
     He proposes:
       1. Silas      leaves SILA on the left, 3 words from an ending
       2. Texas      leaves TEXA on the left, 5 words from an ending
@@ -623,9 +602,7 @@ test "a file's words are taught ones, and a word whose ban is lifted isn't" with
 
     He learns 1 word.
 
-        ... Wolf |flow[s]
-
-    Hanging on the right: S. The left end wants -S
+    {wolf_plate}
     He proposes:
       1. Silas      leaves SILA on the left, 3 words from an ending
       2. Texas      leaves TEXA on the left, 5 words from an ending
@@ -633,31 +610,17 @@ test "a file's words are taught ones, and a word whose ban is lifted isn't" with
       4. its        leaves IT on the left, 3 words from an ending
       5. rots       leaves ROT on the left, 3 words from an ending
     """
-  scenarios.run(main, autostart: false, files: [("mine.txt", "Texas\nSilas\n")], () => {
-    expect run_command("--seed 3 --words mine.txt", input: "wolf\n/ban rots\n/teach rots\n")
-      == CommandResult { stdout: sitting(replies) }
-  })
+  expect play("wolf\n/ban rots\n/teach rots\n", seed: 3, words: ("mine.txt", "Texas\nSilas\n"))
+    == sitting(replies)
 }
 
 test "/hint and /finish skip a taught word with no ending in sight" with scenarios {
   replies = """
-    He answers on the right: "flows".
-
-        ... Wolf |flow[s]
-
-    Hanging on the right: S. The left end wants -S
-    He proposes:
-      1. his        leaves HI on the left, 3 words from an ending
-      2. its        leaves IT on the left, 3 words from an ending
-      3. rots       leaves ROT on the left, 3 words from an ending
-      4. wars       leaves WAR on the left, 3 words from an ending
-      5. wades      leaves WADE on the left, 3 words from an ending
+    {reply_to_wolf}
 
     He learns 2 words.
 
-        ... Wolf |flow[s]
-
-    Hanging on the right: S. The left end wants -S
+    {wolf_plate}
     He proposes:
       1. Thomas     leaves THOMA on the left, 4 words from an ending
       2. tralalalalalalalalas leaves TRALALALALALALALALA on the left, with no ending in sight
@@ -673,9 +636,7 @@ test "/hint and /finish skip a taught word with no ending in sight" with scenari
 
     He gives up 1 word.
 
-        ... Wolf |flow[s]
-
-    Hanging on the right: S. The left end wants -S
+    {wolf_plate}
     He proposes:
       1. tralalalalalalalalas leaves TRALALALALALALALALA on the left, with no ending in sight
       2. his        leaves HI on the left, 3 words from an ending
@@ -795,14 +756,13 @@ test "/keep replaces only an empty file, or a text that this run kept or read" w
 
     The lists are kept.
     """
-  scenarios.run(main, autostart: false, files: files, () => {
-    expect run_command("--seed 1", input: input) == CommandResult { stdout: sitting(replies) }
+  on_machine(files, () => {
+    expect run("--seed 1", input) == sitting(replies)
     expect read_file("thesis.txt") == "My thesis, chapter one.\n"
-    expect run_command("--seed 1 --words mine.txt", input: next_input)
-      == CommandResult { stdout: sitting(next_replies) }
+    expect run("--seed 1 --words mine.txt", next_input) == sitting(next_replies)
     expect read_file("new.txt") == "/teach rete\n/teach zebu\n"
-    expect run_command("--seed 1 --words mine.txt", input: "/words\n")
-      == CommandResult { stdout: sitting("Taught (1): Silas\nBanned (1): rat") }
+    expect run("--seed 1 --words mine.txt", "/words\n")
+      == sitting("Taught (1): Silas\nBanned (1): rat")
   })
 }
 
@@ -845,7 +805,7 @@ test "whatever happens to the files, /keep replaces just the texts that this run
   reads_first: Bool,
   plays: [FilePlay; 8],
 ) with scenarios {
-  scenarios.run(main, autostart: false, files: [("one", first.content)], () => {
+  on_machine([("one", first.content)], () => {
     if second is some(sample) { write_file("two", sample.content) }
     var expendable: List<Text> = [""]
     if reads_first and first.is_read_wholly { expendable.push(first.content) }
@@ -887,7 +847,7 @@ fn check_keep(game: HostProcess, file: FileName, edit expendable: List<Text>) {
 
 test "of two games that keep under one name, the later leaves the earlier one's file"
     with scenarios {
-  scenarios.run(main, autostart: false, () => {
+  on_machine([], () => {
     scenarios.check_concurrent(
       "--seed 1",
       "--seed 2",
@@ -915,9 +875,8 @@ test "a file's comments are ignored and never replaced, but a typed # starts non
     Taught (2): Thomas, zebu
     Banned (3): rat, sup, sups
     """
-  scenarios.run(main, autostart: false, files: [("gift.txt", gift)], () => {
-    expect run_command("--seed 1 --words gift.txt", input: input)
-      == CommandResult { stdout: sitting(replies) }
+  on_machine([("gift.txt", gift)], () => {
+    expect run("--seed 1 --words gift.txt", input) == sitting(replies)
     expect read_file("gift.txt") == gift
   })
 }
@@ -1118,12 +1077,9 @@ test "he knows lochs and not loches, and leaves a file that had a skipped line" 
     Taught (1): Silas
     Banned (1): lochs
     """
-  scenarios.run(main, autostart: false, files: [("friends.txt", "José, Thomas\nSilas\n")], () => {
-    expect run_command("--seed 1 --words friends.txt", input: input) == CommandResult {
-      stdout: sitting(replies),
-      stderr: "inscription: friends.txt: skipped 1 line\n",
-    }
-  })
+  warning = "inscription: friends.txt: skipped 1 line\n"
+  expect play(input, words: ("friends.txt", "José, Thomas\nSilas\n"), warning: warning)
+    == sitting(replies)
 }
 
 test "he doesn't answer with loches" with scenarios {
