@@ -147,6 +147,87 @@ test "a taught word and an unknown one keep their inner capitals" with scenarios
     == sitting(replies)
 }
 
+test "a forgotten word goes back to the capitals that it was cut with" with scenarios {
+  replies = """
+    He learns 1 word.
+    The plate is blank. Offer any word.
+
+    Your word closes it.
+
+             Y Y
+           A     A
+          B   +   B
+
+           E     E
+
+        EBay, yabe.
+
+    The inscription is closed.
+
+    The engraver stills the plate, takes off his cap, and speaks. What we have
+    here, he says, is an oracle, in 8 letters.
+
+    "EBay, yabe." Here 'yabe' stands for a mystery of the guild, and so does
+    'eBay'. This is not said to anyone. It is intoned.
+
+    At the middle, Y meets Y with nothing between them, and that nothing is where
+    the author lies buried. It ends as it began, and so shall we.
+
+    Offer a word to build on outward, or type /new or /quit.
+
+    The plate is blank. Offer any word.
+
+    Your word closes it.
+
+             E E
+           B     B
+          A   +   A
+
+           Y     Y
+
+        Yabe, eBay.
+
+    The inscription is closed.
+
+    The engraver stills the plate, lays down his chisel, and speaks. What we have
+    here, he says, is a fragment of a lost philosophy, in 8 letters.
+
+    "Yabe, eBay." Here 'yabe' stands for a mystery of the guild, and so does
+    'eBay'. This is not said to anyone. It is intoned.
+
+    At the middle, E meets E with nothing between them, and that nothing is where
+    the author lies buried. Read it backward, and you are none the wiser.
+
+    Offer a word to build on outward, or type /new or /quit.
+
+    He gives up 1 word.
+
+             E E
+           B     B
+          A   +   A
+
+           Y     Y
+
+        Yabe, EBAY.
+
+    The inscription is closed.
+
+    He burnishes the last turn away.
+
+             E E
+           B     B
+          A   +   A
+
+           Y     Y
+
+        Yabe, eBay.
+
+    The inscription is closed.
+    """
+  expect play("/teach eBay\nebay yabe\n/new\nyabe EBAY\n/ban ebay\n/undo\n", seed: 3)
+    == sitting(replies)
+}
+
 test "after \"is the old sign for\" comes \"and so is\"" with scenarios {
   replies = """
     He sees no ending from here, and holds his chisel. Go on by yourself, or

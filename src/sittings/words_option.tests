@@ -82,3 +82,26 @@ test "a file's comments are ignored and never replaced, but a typed # starts non
     expect read_file("gift.txt") == gift
   })
 }
+
+test "only the last --words is read, so /keep leaves the earlier file" with scenarios {
+  replies = """
+    Taught (2): O'Neil, zebu
+    Banned (1): rat
+
+    That file holds something else. Choose another name.
+
+    The lists are kept.
+
+    He can't write that file.
+    """
+  files: [(Str, [u8])] = [
+    ("first.txt", "Thomas\n"),
+    ("second.txt", "\u{feff}zebu\r\n\r\n/ban rat\r\nO’Neil"),
+  ]
+  input = "/words\n/keep first.txt\n/keep second.txt\n/keep .\n"
+  on_machine(files, () => {
+    expect run("--seed 1 --words first.txt --words second.txt", input) == sitting(replies)
+    expect read_file("first.txt") == "Thomas\n"
+    expect read_file("second.txt") == "/teach O'Neil\n/teach zebu\n/ban rat\n"
+  })
+}
