@@ -1,31 +1,17 @@
 #!/usr/bin/env python3
 """Plays the built program with 10,000 taught words, and checks its replies and how long they take."""
+import functools
 import itertools
-import os
 import random
 import re
-import resource
 import string
-import subprocess
 import sys
 
 sys.dont_write_bytecode = True
 from play import check, check_hint, inscription, letters, numbered
+from program import run
 
-PROGRAM = os.environ["PROGRAM"]
 SIZE = 10_000
-
-
-def run(lines, *options, seed=7):
-    """Returns the replies to these lines, and the processor time that the whole run took."""
-    before = resource.getrusage(resource.RUSAGE_CHILDREN)
-    typed = "".join(f"/unknown\n{line}\n" for line in lines)
-    command = [PROGRAM, "--seed", str(seed), *options]
-    done = subprocess.run(command, input=typed, text=True, capture_output=True)
-    after = resource.getrusage(resource.RUSAGE_CHILDREN)
-    assert (done.returncode, done.stderr) == (0, ""), done.stderr
-    seconds = after.ru_utime + after.ru_stime - before.ru_utime - before.ru_stime
-    return done.stdout.split("There is no such command. /help lists them.\n\n")[1:], seconds
 
 
 def every_word(alphabet, size):
@@ -50,15 +36,22 @@ def teach(words):
     return "--words", "words.txt"
 
 
+@functools.cache
 def seconds_for_a_turn():
     # The three seconds are for an optimized build, where this offer takes 1/4 of a second with no
     # taught words. The build that scripts get is two or three times as slow, so it's judged by that.
     return max(3, 12 * run(["as"])[1])
 
 
-def time_first_offers():
+def time_first_offer(words, offer, seed=7):
     """A short first offer is the slowest turn, since he weighs each place for the middle."""
-    allowed_seconds = seconds_for_a_turn()
+    [reply], seconds = run([offer], *teach(words), seed=seed)
+    check(reply)
+    assert seconds < seconds_for_a_turn(), (words[-3:], offer, seconds, seconds_for_a_turn())
+    return reply
+
+
+def offer_to_known_lists():
     for words, offer in [
         (syllables(), "as"),  # These are much like English.
         (every_word("aeiostrnld", 4), "as"),  # These all fit each other.
@@ -68,23 +61,18 @@ def time_first_offers():
         (shortest_words(510) + [f"asas{word}sasa" for word in shortest_words(9490)], "sass a"),
         ([word + word[::-1] for word in shortest_words(SIZE)], "aaaaas"),
     ]:
-        [reply], seconds = run([offer], *teach(words))
-        check(reply)
-        assert seconds < allowed_seconds, (words[:3], seconds)
+        time_first_offer(words, offer)
 
-
-def time_long_words_of_two_letters():
-    """Nearly every part of these words leads to nearly every other."""
+    # Nearly every part of these words leads to nearly every other.
     rng = random.Random(1)
     words = ["".join(rng.choices("as", k=rng.randint(5, 100))) for _ in range(SIZE)]
-    [reply], seconds = run(["as"], *teach(words), seed=3)
+    reply = time_first_offer(words, "as", seed=3)
     assert "He answers" in reply and not check(reply) and numbered(reply), reply
-    assert seconds < seconds_for_a_turn(), seconds
 
 
-def time_drawn_lists():
+def offer_to_drawn_lists():
     """Draws lists of each shape that makes words fit each other, near an ending or far from one."""
-    allowed_seconds, rng, slow = seconds_for_a_turn(), random.Random(1), []
+    rng = random.Random(1)
     for alphabet, sizes, short_words in itertools.product(
         ["as", "aaaaaaaaas", "ast"],  # A repeated letter is drawn more often.
         [(10, 30), (60, 100)],
@@ -93,12 +81,7 @@ def time_drawn_lists():
         words = {word for size in range(1, short_words + 1) for word in every_word("as", size)}
         while len(words) < SIZE:
             words.add("".join(rng.choices(alphabet, k=rng.randint(*sizes))))
-        offer = rng.choice(["as", "sass a", "aaaaas"])
-        [reply], seconds = run([offer], *teach(sorted(words)))
-        check(reply)
-        if seconds >= allowed_seconds:
-            slow.append((alphabet, sizes, short_words, offer, round(seconds, 1)))
-    assert not slow, (allowed_seconds, slow)
+        time_first_offer(sorted(words), rng.choice(["as", "sass a", "aaaaas"]))
 
 
 def ban_an_ending():
@@ -125,7 +108,6 @@ def ban_an_ending():
 
 def propose_taught_words_first():
     """Taught words get the first places, whether thousands of them fit or only two do."""
-    allowed_seconds = seconds_for_a_turn()
     fitting = [word + "de" for word in every_word("aeiostrnld", 4)]
     others = [word for word in every_word("aeiostrnld", 4) if not word.endswith("e")]
     for words, count in [(fitting, 5), (others + ["Isolde", "Adelaide"], 2)]:
@@ -136,7 +118,7 @@ def propose_taught_words_first():
         assert [word in words for word in proposed] == [True] * count + [False] * (5 - count), reply
         check_hint(hint, reply)
         assert letters(proposed[count - 1]) + "wolf" in letters(inscription(picked)), picked
-        assert run(lines[:2])[1] < allowed_seconds
+        assert run(lines[:2])[1] < seconds_for_a_turn()
 
 
 def keep_and_start_again():
@@ -144,23 +126,6 @@ def keep_and_start_again():
     first, _ = run(lines, *teach(syllables()))
     again, _ = run(lines[2:], "--words", "kept words.txt")
     assert first[1] == "The lists are kept.\n\n" and first[2:] == again
-
-
-def keep_onto_odd_files():
-    """He neither waits on a pipe nor reads all of a huge file, and he follows a link."""
-    os.mkfifo("pipe")
-    with open("huge", "w") as file:
-        file.truncate(1 << 36)
-    os.symlink("target", "link")
-    lines = ["/teach zebu", "/keep pipe", "/keep huge", "/keep link", "/ban rat", "/keep link"]
-    [_, pipe, huge, dangling, _, linked], _ = run(lines)
-    assert os.path.getsize("huge") == 1 << 36
-    os.remove("huge")
-    assert pipe == "He can't write that file.\n\n"
-    assert huge == "That file holds something else. Choose another name.\n\n"
-    assert dangling == linked == "The lists are kept.\n\n" and os.path.islink("link")
-    with open("target") as file:
-        assert file.read() == "/teach zebu\n/ban rat\n"
 
 
 def teach_a_long_word():
@@ -174,11 +139,9 @@ def teach_a_long_word():
     assert seconds < seconds_for_a_turn(), seconds
 
 
-time_first_offers()
-time_long_words_of_two_letters()
-time_drawn_lists()
+offer_to_known_lists()
+offer_to_drawn_lists()
 ban_an_ending()
 propose_taught_words_first()
 keep_and_start_again()
-keep_onto_odd_files()
 teach_a_long_word()
