@@ -7,20 +7,33 @@ import ./word { Phrase, Word }
 pub type Command =
   | offer(words: Phrase, end: End?)
   | pick(number: Int)
-  | order(Order)
   | look
   | change(Change)
   | show_lists
   | keep(file_name: Text)
+  | hint
+  | finish
+  | undo
+  | new
+  | help
+  | quit
 
-// The commands of the game itself that take nothing. Each is typed as a slash and its name.
-pub table Order | summary: Str {
-  hint          | "see the ending that he has in mind for each proposal"
-  finish        | "have him cut the first of those endings"
-  undo          | "take back your last turn, and his answer to it"
-  new           | "start a blank plate"
-  help          | "show this list"
-  quit          | "leave the workshop"
+// The names that can follow a slash, in the order of /help. A player who offers one as a word is
+// reminded of the command if `reminds` is true. The first seven have no reminder on purpose.
+pub table Order | takes: Str | reminds: Bool | summary: Str {
+  left          | "WORDS"    | false         | "offer words for the left end"
+  right         | "WORDS"    | false         | "offer words for the right end"
+  teach         | "WORDS"    | false         | "teach him words, or lift your ban on them"
+  ban           | "WORDS"    | false         | "ban words of his own, or have him forget taught ones"
+  nonames       | ""         | false         | "ban every word that he knows only as a person's name"
+  words         | ""         | false         | "list the words that you have taught and banned"
+  keep          | "FILE"     | false         | "save those lists, to start with them next time by --words FILE"
+  hint          | ""         | true          | "see the ending that he has in mind for each proposal"
+  finish        | ""         | true          | "have him cut the first of those endings"
+  undo          | ""         | true          | "take back your last turn, and his answer to it"
+  new           | ""         | true          | "start a blank plate"
+  help          | ""         | true          | "show this list"
+  quit          | ""         | true          | "leave the workshop"
 }
 
 pub table Mistake | message: Str {
@@ -35,14 +48,22 @@ pub fn parse(line: [u8]) -> Command {
   if text.to_int() is some(number) { return :pick(number) }
   command = text.strip_prefix("/") else return :offer(parse_phrase(text), none)
   (name, rest) = unicode.split_prefix_where(command, c => not c.is_space())
-  if End.from_name(name.lower_ascii()) is some(end) { return :offer(parse_phrase(rest), end) }
-  match name.lower_ascii() {
-    "teach" => :change(:teach(parse_phrase(rest)))
-    "ban" => :change(:ban(parse_phrase(rest)))
-    "nonames" if rest.is_empty() => :change(:no_names)
-    "words" if rest.is_empty() => :show_lists
-    "keep" => :keep(unicode.trim(rest))
-    else => :order(Order.from_name(command.lower_ascii()) else fail Mistake.unknown_command)
+  order = Order.from_name(name.lower_ascii()) else fail Mistake.unknown_command
+  if order.takes.is_empty() and not rest.is_empty() { fail Mistake.unknown_command }
+  match order {
+    :left => :offer(parse_phrase(rest), :left)
+    :right => :offer(parse_phrase(rest), :right)
+    :teach => :change(:teach(parse_phrase(rest)))
+    :ban => :change(:ban(parse_phrase(rest)))
+    :nonames => :change(:no_names)
+    :words => :show_lists
+    :keep => :keep(unicode.trim(rest))
+    :hint => :hint
+    :finish => :finish
+    :undo => :undo
+    :new => :new
+    :help => :help
+    :quit => :quit
   }
 }
 

@@ -3,7 +3,7 @@ import ./helpers { phrase }
 expect parse("  Madam, I’m—'Adam'! ") == :offer(phrase("Madam I'm Adam"), none)
 expect parse("/left a man") == :offer(phrase("a man"), :left)
 expect parse("/RIGHT\tpanama") == :offer(phrase("panama"), :right)
-expect parse("/Undo") == :order(:undo)
+expect parse("/Undo") == :undo
 expect parse("undo") == :offer(phrase("undo"), none)
 expect parse("3") == :pick(3)
 expect parse(" ") == :look

@@ -103,11 +103,11 @@ pub fn Workshop.reply(edit self, line: [u8]) -> List<Text> {
     match typed {
       :offer(words, end) => turns.after_offer(known, before, words, end, @history)
       :pick(number) => turns.after_pick(known, before, (old self).proposals(), number, @history)
-      :order(:finish) => turns.after_finish(before, (old self).proposals(), @history)
-      :order(:new) => turns.after_new(before, @history)
-      :order(:undo) => turns.after_undo(before, @history)
+      :finish => turns.after_finish(before, (old self).proposals(), @history)
+      :new => turns.after_new(before, @history)
+      :undo => turns.after_undo(before, @history)
       :change(change) => turns.after_change(@own, before, change, @history)
-      :look | :show_lists | :keep(_) | :order(:hint | :help | :quit) => @history == before
+      :look | :show_lists | :keep(_) | :hint | :help | :quit => @history == before
     }
   } else {
     @history == before
@@ -115,7 +115,7 @@ pub fn Workshop.reply(edit self, line: [u8]) -> List<Text> {
 
   // Only a change or an undo touches the lists.
   claim if command.parse(line) returns typed {
-    typed is :change(_) | :order(:undo) or @history.changes() == before.changes()
+    typed is :change(_) | :undo or @history.changes() == before.changes()
   }
 
   // Once words have been banned, he has none of them, however they're capitalized.
@@ -145,12 +145,12 @@ pub fn Workshop.reply(edit self, line: [u8]) -> List<Text> {
     :change(change) => @change_lists(change)
     :show_lists => @show_lists()
     :keep(file_name) => @keep(file_name)
-    :order(:hint) => @hint()
-    :order(:finish) => @finish()
-    :order(:undo) => @undo()
-    :order(:new) => @start_again()
-    :order(:help) => help()
-    :order(:quit) => {
+    :hint => @hint()
+    :finish => @finish()
+    :undo => @undo()
+    :new => @start_again()
+    :help => help()
+    :quit => {
       @is_open = false
       ["The plate spins down."]
     }
@@ -422,23 +422,17 @@ fn outlook(proposal: Proposal) -> Text {
 fn command_reminder(words: [Word]) -> List<Text> {
   [word] = words else return []
   order = Order.from_name(word.spelling.lower_ascii()) else return []
+  if not order.reminds { return [] }
   ["(That was taken as a word. For the command, type /{order.name}.)"]
 }
 
 fn help() -> List<Text> {
-  var lines: List<Text> = [
-    "  WORDS         offer a word or a phrase for the end that wants letters",
-    "  NUMBER        take one of his proposals",
-    "  /left WORDS   offer words for the left end",
-    "  /right WORDS  offer words for the right end",
-    "  /teach WORDS  teach him words, or lift your ban on them",
-    "  /ban WORDS    ban words of his own, or have him forget taught ones",
-    "  /nonames      ban every word that he knows only as a person's name",
-    "  /words        list the words that you have taught and banned",
-    "  /keep FILE    save those lists, to start with them next time by --words FILE",
+  offers: List<Text> = [
+    help_line("WORDS", "offer a word or a phrase for the end that wants letters"),
+    help_line("NUMBER", "take one of his proposals"),
   ]
-  for order in Order.all { lines.push("  /{order.name.pad_end(12)} {order.summary}") }
-  lines + [
+  orders = Order.all.map(order => help_line("/{order.name} {order.takes}", order.summary))
+  offers + orders + [
     "[Brackets] hold the hanging letters, and (a) or | marks the middle.",
     "Taught words come first in his proposals, ahead of his own.",
     "/keep replaces a file only if it's empty, or holds exactly what /keep wrote in this run, or "
@@ -446,3 +440,5 @@ fn help() -> List<Text> {
     "In a --words file, # and the rest of its line are a comment.",
   ]
 }
+
+fn help_line(usage: Str, summary: Str) -> Text { "  {usage.pad_end(13)} {summary}" }

@@ -72,8 +72,16 @@ expect panama_bench().reply("/help").any(line => line.starts_with("Taught words 
 expect panama_bench().reply("/help").any(line => line.starts_with("/keep replaces a file only if"))
 expect panama_bench().reply("/help").any(line => line.ends_with("are a comment."))
 
-expect panama_bench().reply("quit").last()
-  == "(That was taken as a word. For the command, type /quit.)"
+test "these commands' names get a reminder when they're offered as words" {
+  name = each("hint", "finish", "undo", "new", "help", "quit")
+  expect panama_bench().reply(name).last()
+    == "(That was taken as a word. For the command, type /{name}.)"
+}
+
+test "the other commands' names are ordinary offers" {
+  name = each("left", "right", "words", "teach", "ban", "nonames", "keep")
+  expect panama_bench().reply(name).last() == "He has no word for it."
+}
 
 // "A" would leave ILOR, of which he could absorb only the I.
 test "he doesn't propose a word that he would have no word to follow" {
@@ -127,12 +135,6 @@ test "far-off taught words can fill his proposals, and then he has no ending in 
   expect not bench.say("/teach baaaaaaaaaaac").contains("from an ending")
   expect bench.say("/hint") == "He has no ending in mind."
   expect bench.say("/finish").starts_with("He sees no ending from here.")
-}
-
-test "the name of a list command is an ordinary offer, as it was before there were lists" {
-  for word in ["words", "teach", "ban", "nonames", "keep"] {
-    expect panama_bench().reply(word).last() == "He has no word for it."
-  }
 }
 
 test "whichever write fails, /keep leaves the old file or the whole new one"
