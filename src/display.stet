@@ -1,6 +1,160 @@
-// Puts a plate into words for the player.
+// Lays out what the player sees: the help, the lists, the proposals and the plate.
+import ./command { Order }
+import ./engraver { Proposal }
+import ./explanation
+import ./lists { Lists }
 import ./plate { Overhang, Plate }
-import ./word { is_lower, is_prose, letters_in, spelled }
+import ./reading { read_words }
+import ./rim
+import ./vocabulary { Vocabulary }
+import ./word { Word, is_lower, is_prose, letters_in, spell, spelled }
+
+pub fn greeting() -> List<Text> {
+  [
+    "THE TWO-WAY INSCRIPTION",
+    "",
+    "A blank plate spins on the engraver's bench. Whatever is cut on its rim must read the same "
+      + "in both directions. Offer a word, and he will answer at the opposite end. He is fond of "
+      + "words such as star, devil, banana and wolf. /help lists the commands.",
+  ]
+}
+
+pub fn help() -> List<Text> {
+  offers: List<Text> = [
+    help_line("WORDS", "offer a word or a phrase for the end that wants letters"),
+    help_line("NUMBER", "take one of his proposals"),
+  ]
+  orders = Order.all.map(order => help_line("/{order.name} {order.takes}", order.summary))
+  offers + orders + [
+    "[Brackets] hold the hanging letters, and (a) or | marks the middle.",
+    "Taught words come first in his proposals, ahead of his own.",
+    "/keep replaces a file only if it's empty, or holds exactly what /keep wrote in this run, or "
+      + "what --words read with no skipped line and no comment.",
+    "In a --words file, # and the rest of its line are a comment.",
+  ]
+}
+
+fn help_line(usage: Str, summary: Str) -> Text { "  {usage.pad_end(13)} {summary}" }
+
+// Any word may be offered, even "undo", but the player may have meant the command. It's meant that
+// some names, such as "left" and "words", get no reminder. The Order table says which.
+pub fn command_reminder(words: [Word]) -> List<Text> {
+  [word] = words else return []
+  order = Order.from_name(word.spelling.lower_ascii()) else return []
+  if not order.reminds { return [] }
+  ["(That was taken as a word. For the command, type /{order.name}.)"]
+}
+
+pub fn word_lists(lists: Lists) -> List<Text> {
+  [listed("Taught", lists.taught_words()), listed("Banned", lists.banned_words())]
+}
+
+fn listed(heading: Str, words: [Word]) -> Text {
+  "{heading} ({words.size}):" + words.map(word => " {word.spelling}").join(",")
+}
+
+// The plate, and unless it's closed, what hangs and what he proposes.
+pub fn screen(known: Vocabulary, plate: Plate, proposals: [Proposal]) -> List<Text> {
+  claim any line in result { is_inscription(line, plate) }
+  claim if plate.overhang() is not none { ends_with_proposals(result, proposals) }
+
+  plate_line = inscription(punctuated(known, plate), plate)
+  hanging = plate.overhang() else return closed_view(plate, plate_line)
+  lines: List<Text> = [
+    "",
+    plate_line,
+    "",
+    "Hanging on the {hanging.end.name}: {hanging_letters(hanging)}. "
+      + "The {hanging.end.opposite().name} end wants {wanted_letters(hanging)}",
+    if proposals.is_empty() { "He has no word for it." } else { "He proposes:" },
+  ]
+
+  lines + List.filled_by(proposals.size, at => numbered(proposals, at, outlook(proposals[at])))
+}
+
+fn closed_view(plate: Plate, plate_line: Text) -> List<Text> {
+  claim result.has(plate_line)
+
+  var lines: List<Text> = [""]
+  for row in rim.draw(spell(plate.words)) { lines.push("      {row}".trim_end()) }
+  if lines.last() != "" { lines.push("") }
+  lines + [plate_line, "", "The inscription is closed."]
+}
+
+// What follows the screen on the turn that closes a plate.
+pub fn closing_speech(known: Vocabulary, plate: Plate) -> List<Text> {
+  var lines = List<Text>()
+  for paragraph in explanation.explain(read_words(known, plate.words)) { lines += ["", paragraph] }
+  lines + ["", "Offer a word to build on outward, or type /new or /quit."]
+}
+
+pub fn hints(known: Vocabulary, proposals: [Proposal]) -> List<Text> {
+  claim lists_endings(result, proposals)
+
+  var endings = List<Text>()
+  for at, proposal in proposals {
+    invariant every position, earlier in proposals[..at] {
+      if earlier.has_ending() {
+        any line in endings { is_numbered(line, position + 1, earlier.cuts[0].word) }
+      }
+    }
+
+    if proposal.has_ending() {
+      endings.push(numbered(proposals, at, punctuated(known, proposal.last_plate())))
+    }
+  }
+
+  if endings.is_empty() { return ["He has no ending in mind."] }
+  ["He has these endings in mind:"] + endings
+}
+
+// Whether the last lines are the proposals, each under the number that takes it.
+pub spec fn ends_with_proposals(lines: [Text], proposals: [Proposal]) -> Bool {
+  lines.size >= proposals.size and every at, proposal in proposals {
+    is_numbered(lines[lines.size - proposals.size + at], at + 1, proposal.cuts[0].word)
+  }
+}
+
+// Whether each line below the heading has the number and the word of a proposal with an ending, and
+// each such proposal has a line.
+pub spec fn lists_endings(lines: [Text], proposals: [Proposal]) -> Bool {
+  lines.size > 0
+    and every line in lines[1..] {
+      any at, proposal in proposals {
+        proposal.has_ending() and is_numbered(line, at + 1, proposal.cuts[0].word)
+      }
+    }
+    and every at, proposal in proposals {
+      if proposal.has_ending() {
+        any line in lines { is_numbered(line, at + 1, proposal.cuts[0].word) }
+      }
+    }
+}
+
+// Whether a line begins with this number, and then this word.
+spec fn is_numbered(line: Text, number: Int, word: Word) -> Bool {
+  line.starts_with("  {number}. {word.spelling} ")
+}
+
+// The line for the proposal at this position, with its number, its word and a description.
+fn numbered(proposals: [Proposal], at: Size, description: Str) -> Text {
+  claim is_numbered(result, at + 1, proposals[at].cuts[0].word)
+
+  "  {at + 1}. {proposals[at].cuts[0].word.spelling.pad_end(10)} {description}"
+}
+
+fn outlook(proposal: Proposal) -> Text {
+  hanging = proposal.cuts[0].plate.overhang() else return "closes the inscription"
+  leaves = "leaves {hanging_letters(hanging)} on the {hanging.end.name}"
+  if not proposal.has_ending() { return "{leaves}, with no ending in sight" }
+  "{leaves}, {(proposal.cuts.size - 1).with_noun("word", "words")} from an ending"
+}
+
+fn punctuated(known: Vocabulary, plate: Plate) -> Text {
+  claim letters_in(result) == spelled(plate.words) and is_prose(result)
+
+  read_words(known, plate.words).text()
+}
 
 // The letters of a line in lower case, with just these of its marks among them.
 spec fn letters_and(marks: [u8], line: [u8]) -> [u8] {
@@ -49,7 +203,7 @@ pub spec fn is_inscription(line: Text, plate: Plate) -> Bool {
 }
 
 // The line that shows a plate, given its text.
-pub fn inscription(text: Str, plate: Plate) -> Text {
+fn inscription(text: Str, plate: Plate) -> Text {
   proved require is_prose(text) and letters_in(text) == spelled(plate.words)
   claim is_inscription(result, plate)
 
@@ -189,7 +343,7 @@ proof fn without_marks(marks: [u8], line: [u8]) {
 }
 
 // The hanging letters, in reading order.
-pub fn hanging_letters(hanging: Overhang) -> Text {
+fn hanging_letters(hanging: Overhang) -> Text {
   proved require is_lower(hanging.letters)
   claim letters_in(result)
     == if hanging.end == :left { hanging.letters.reversed() } else { hanging.letters }
@@ -198,7 +352,7 @@ pub fn hanging_letters(hanging: Overhang) -> Text {
 }
 
 // The letters that would absorb an overhang, in reading order, with a dash on their outer side.
-pub fn wanted_letters(hanging: Overhang) -> Text {
+fn wanted_letters(hanging: Overhang) -> Text {
   proved require is_lower(hanging.letters)
   claim letters_in(result).size == hanging.letters.size
     and hanging.is_mirrored_by(letters_in(result))

@@ -2,6 +2,7 @@
 import cli
 import io
 import unicode/wrapping
+import ./display
 import ./vocabulary
 import ./word_file
 import ./workshop { Workshop }
@@ -46,7 +47,7 @@ fn main() -> u8 {
   }
 
   var bench = Workshop(vocabulary.standard(), seed, given), input = io.stdin()
-  print(workshop.greeting())
+  print(display.greeting())
   while bench.is_open {
     line = (input.read_line() catch e { return io.report(1, "inscription: {e}") }) else break
     print(bench.reply(line))

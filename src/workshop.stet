@@ -1,18 +1,16 @@
-// A sitting with the engraver: takes each line that the player types, and returns the reply.
+// A sitting with the engraver: takes each line that the player types, and returns the reply. The
+// screen is laid out in display.stet.
 import io
-import ./command { Order }
+import ./command
 import ./display
 import ./engraver { Proposal }
-import ./explanation
 import ./history { History, Turn }
 import ./lists { Change, Lists, is_allowed }
 import ./plate { End, Plate, openings }
-import ./reading { read_words }
-import ./rim
 import ./search { Searcher }
 import ./turns
 import ./vocabulary { Vocabulary }
-import ./word { Phrase, Word, is_prose, letters_in, spell, spelled }
+import ./word { Phrase, Word, spell }
 import ./word_file { Contents, HoldsSomethingElse, Keeper }
 
 // He would rather not close an inscription until it has grown by this many letters.
@@ -80,16 +78,6 @@ pub proof fn proposals_follow_history(one: Workshop, other: Workshop) {
   claim one.proposals() == other.proposals()
 }
 
-pub fn greeting() -> List<Text> {
-  [
-    "THE TWO-WAY INSCRIPTION",
-    "",
-    "A blank plate spins on the engraver's bench. Whatever is cut on its rim must read the same "
-      + "in both directions. Offer a word, and he will answer at the opposite end. He is fond of "
-      + "words such as star, devil, banana and wolf. /help lists the commands.",
-  ]
-}
-
 pub fn Workshop.reply(edit self, line: [u8]) -> List<Text> {
   spec known = (old @searcher).known
   spec before = old @history
@@ -139,17 +127,17 @@ pub fn Workshop.reply(edit self, line: [u8]) -> List<Text> {
 
   typed = command.parse(line) catch mistake { return [mistake.message] }
   match typed {
-    :offer(words, end) => @offer(words, end) + command_reminder(words)
+    :offer(words, end) => @offer(words, end) + display.command_reminder(words)
     :pick(number) => @pick(number)
     :look => @show()
     :change(change) => @change_lists(change)
-    :show_lists => @show_lists()
+    :show_lists => display.word_lists(@lists())
     :keep(file_name) => @keep(file_name)
     :hint => @hint()
     :finish => @finish()
     :undo => @undo()
     :new => @start_again()
-    :help => help()
+    :help => display.help()
     :quit => {
       @is_open = false
       ["The plate spins down."]
@@ -250,14 +238,7 @@ fn Workshop.leave(edit self, plate: Plate, remark: Str) -> List<Text> {
 
   @history.record(Turn { plate })
   var lines: List<Text> = [remark] + @show()
-  if plate.is_closed() {
-    for paragraph in explanation.explain(read_words(@searcher.known, plate.words)) {
-      lines += ["", paragraph]
-    }
-
-    lines += ["", "Offer a word to build on outward, or type /new or /quit."]
-  }
-
+  if plate.is_closed() { lines += display.closing_speech(@searcher.known, plate) }
   lines
 }
 
@@ -291,15 +272,6 @@ fn Workshop.change_lists(edit self, change: Change) -> List<Text> {
   ["He {verb} {count.with_noun("word", "words")}."] + @show()
 }
 
-fn Workshop.show_lists(self) -> List<Text> {
-  now = @lists()
-  [listed("Taught", now.taught_words()), listed("Banned", now.banned_words())]
-}
-
-fn listed(heading: Str, words: [Word]) -> Text {
-  "{heading} ({words.size}):" + words.map(word => " {word.spelling}").join(",")
-}
-
 fn Workshop.keep(edit self, file_name: Str) -> List<Text> {
   @keeper.save(file_name, @lists()) catch e {
     return match e {
@@ -324,12 +296,6 @@ fn Workshop.wanted_letters(self, plate: Plate) -> Int {
   settled_letters + worthy_letters - spell(plate.words).size
 }
 
-fn Workshop.text(self, plate: Plate) -> Text {
-  claim letters_in(result) == spelled(plate.words) and is_prose(result)
-
-  read_words(@searcher.known, plate.words).text()
-}
-
 // Whether the plate that's on the bench, if there is one, is among these lines.
 spec fn shows(lines: [Text], history: History) -> Bool {
   plate = history.current() else return true
@@ -338,107 +304,16 @@ spec fn shows(lines: [Text], history: History) -> Bool {
 
 fn Workshop.show(self) -> List<Text> {
   claim shows(result, @history)
-
-  // It ends with the proposals, each under the number that takes it.
   claim if @history.current()?.overhang() is not none {
-    result.size >= @proposals().size and every at, proposal in @proposals() {
-      is_numbered(result[result.size - @proposals().size + at], at + 1, proposal.cuts[0].word)
-    }
+    display.ends_with_proposals(result, @proposals())
   }
 
   plate = @history.current() else return ["The plate is blank. Offer any word."]
-  inscription = display.inscription(@text(plate), plate)
-  hanging = plate.overhang() else return closed_view(plate, inscription)
-
-  var lines: List<Text> = [
-    "",
-    inscription,
-    "",
-    "Hanging on the {hanging.end.name}: {display.hanging_letters(hanging)}. "
-      + "The {hanging.end.opposite().name} end wants {display.wanted_letters(hanging)}",
-  ]
-
-  proposals = @proposals()
-  lines.push(if proposals.is_empty() { "He has no word for it." } else { "He proposes:" })
-  lines + List.filled_by(proposals.size, at => numbered(proposals, at, outlook(proposals[at])))
-}
-
-fn closed_view(plate: Plate, inscription: Text) -> List<Text> {
-  claim result.has(inscription)
-
-  var lines: List<Text> = [""]
-  for row in rim.draw(spell(plate.words)) { lines.push("      {row}".trim_end()) }
-  if lines.last() != "" { lines.push("") }
-  lines + [inscription, "", "The inscription is closed."]
-}
-
-// Whether a line begins with this number, and then this word.
-spec fn is_numbered(line: Text, number: Int, word: Word) -> Bool {
-  line.starts_with("  {number}. {word.spelling} ")
+  display.screen(@searcher.known, plate, @proposals())
 }
 
 fn Workshop.hint(self) -> List<Text> {
-  // Each line below the heading has the number and the word of a proposal with an ending...
-  claim result.size > 0 and every line in result[1..] {
-    any at, proposal in @proposals() {
-      proposal.has_ending() and is_numbered(line, at + 1, proposal.cuts[0].word)
-    }
-  }
+  claim display.lists_endings(result, @proposals())
 
-  // ...and each such proposal has a line.
-  claim every at, proposal in @proposals() {
-    if proposal.has_ending() {
-      any line in result { is_numbered(line, at + 1, proposal.cuts[0].word) }
-    }
-  }
-
-  proposals = @proposals()
-  var endings = List<Text>()
-  for at, proposal in proposals {
-    if proposal.has_ending() {
-      endings.push(numbered(proposals, at, @text(proposal.last_plate())))
-    }
-  }
-
-  if endings.is_empty() { return ["He has no ending in mind."] }
-  ["He has these endings in mind:"] + endings
+  display.hints(@searcher.known, @proposals())
 }
-
-// The line for the proposal at this position, with its number, its word and a description.
-fn numbered(proposals: [Proposal], at: Size, description: Str) -> Text {
-  claim is_numbered(result, at + 1, proposals[at].cuts[0].word)
-
-  "  {at + 1}. {proposals[at].cuts[0].word.spelling.pad_end(10)} {description}"
-}
-
-fn outlook(proposal: Proposal) -> Text {
-  hanging = proposal.cuts[0].plate.overhang() else return "closes the inscription"
-  leaves = "leaves {display.hanging_letters(hanging)} on the {hanging.end.name}"
-  if not proposal.has_ending() { return "{leaves}, with no ending in sight" }
-  "{leaves}, {(proposal.cuts.size - 1).with_noun("word", "words")} from an ending"
-}
-
-// Any word may be offered, even "undo", but the player may have meant the command.
-fn command_reminder(words: [Word]) -> List<Text> {
-  [word] = words else return []
-  order = Order.from_name(word.spelling.lower_ascii()) else return []
-  if not order.reminds { return [] }
-  ["(That was taken as a word. For the command, type /{order.name}.)"]
-}
-
-fn help() -> List<Text> {
-  offers: List<Text> = [
-    help_line("WORDS", "offer a word or a phrase for the end that wants letters"),
-    help_line("NUMBER", "take one of his proposals"),
-  ]
-  orders = Order.all.map(order => help_line("/{order.name} {order.takes}", order.summary))
-  offers + orders + [
-    "[Brackets] hold the hanging letters, and (a) or | marks the middle.",
-    "Taught words come first in his proposals, ahead of his own.",
-    "/keep replaces a file only if it's empty, or holds exactly what /keep wrote in this run, or "
-      + "what --words read with no skipped line and no comment.",
-    "In a --words file, # and the rest of its line are a comment.",
-  ]
-}
-
-fn help_line(usage: Str, summary: Str) -> Text { "  {usage.pad_end(13)} {summary}" }
