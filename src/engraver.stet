@@ -55,7 +55,7 @@ fn continues(word: Word, hanging: Overhang) -> Bool {
 // His best words for the end that wants letters, with the taught ones first. He offers words of
 // his own that have no ending in sight only if no word has one, and if any word would close the
 // inscription, he offers one that does.
-pub fn propose(searcher: Searcher, plate: Plate, wanted_letters: Int) -> List<Proposal> {
+pub fn propose(searcher: Searcher, plate: Plate, desired_growth: Int) -> List<Proposal> {
   claim every proposal in result { may_cut_all(searcher.known, plate, proposal.cuts) }
   claim every proposal in result { proposal.last_plate().keeps(plate) }
   claim result.size <= 5
@@ -67,7 +67,7 @@ pub fn propose(searcher: Searcher, plate: Plate, wanted_letters: Int) -> List<Pr
     }
   }
 
-  var lines = searcher.lines_taught_first(plate, wanted_letters)
+  var lines = searcher.lines_taught_first(plate, desired_growth)
   if lines.any(line => line.cost is not none) {
     lines.retain(line => line.cost is not none or searcher.known.is_taught(line.words[0]))
   }
@@ -108,7 +108,7 @@ fn try_line(known: Vocabulary, from: Plate, line: Line) -> Proposal {
 
 // The words that he cuts opposite the hanging letters, until he has absorbed them all. He cuts none
 // unless he sees an ending, and takes the one that reads best, whether its words are taught or not.
-pub fn answer(searcher: Searcher, plate: Plate, wanted_letters: Int) -> List<Cut> {
+pub fn answer(searcher: Searcher, plate: Plate, desired_growth: Int) -> List<Cut> {
   claim may_cut_all(searcher.known, plate, result)
   claim every cut in result { plate.overhang() is some(hanging) and cut.end != hanging.end }
 
@@ -118,7 +118,7 @@ pub fn answer(searcher: Searcher, plate: Plate, wanted_letters: Int) -> List<Cut
   // He doesn't stop while letters still hang at the end that he's answering.
   claim if result.last() is some(last) { last.plate.overhang()?.end != plate.overhang()?.end }
 
-  lines = searcher.lines(plate, wanted_letters)
+  lines = searcher.lines(plate, desired_growth)
   best = try_line(searcher.known, plate, lines.first() else return [])
   if not best.has_ending() { return [] }
   end = best.cuts[0].end
@@ -146,14 +146,14 @@ proof fn cuts_add_up(known: Vocabulary, from: Plate, cuts: [Cut], end: End) {
 
 // Where the player's words could go in several ways, he takes one that closes, or else the one with
 // the best ending in sight, or else the first that has an ending at all, or else the first.
-pub fn choose(searcher: Searcher, plates: [Plate], wanted_letters: Int) -> Plate {
+pub fn choose(searcher: Searcher, plates: [Plate], desired_growth: Int) -> Plate {
   require not plates.is_empty()
   claim plates.has(result)
   claim if plates[0].is_closed() { result == plates[0] }
 
   if plates.size == 1 or plates[0].is_closed() { return plates[0] }
   ranks = plates.map(plate => {
-    lines = searcher.lines(plate, wanted_letters)
+    lines = searcher.lines(plate, desired_growth)
     cost = lines.first()?.cost
     (lines.is_empty(), cost is none, cost else 0)
   })

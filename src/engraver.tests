@@ -94,14 +94,14 @@ test "he proposes the words with an ending in sight, or else those with one furt
 test "among many words that fit, he proposes five, and one closes if any would" (
   listed: [Tiny; 14],
   first: Tiny,
-  wanted_letters: u8,
+  desired_growth: u8,
 ) {
   words = Set.of(listed.map(tiny_text)).keys()
   text = "|{tiny_text(first)}"
   ending = words.filter(word => closes_within(at_short_end(text, word), words, 2))
   closes = words.any(word => closes_within(at_short_end(text, word), words, 0))
 
-  proposals = propose(searcher_of(words.join(" ")), plate_of("[]{text[1..]}"), wanted_letters)
+  proposals = propose(searcher_of(words.join(" ")), plate_of("[]{text[1..]}"), desired_growth)
   expect min(ending.size, 5) <= proposals.size <= 5
   expect proposals.any(proposal => proposal.cuts[0].plate.is_closed()) == closes
 }
@@ -147,16 +147,16 @@ test "he answers and chooses the middle as if the taught words were his own" (
   listed: [Tiny; 4],
   others: [Tiny; 4],
   offer: [Tiny; 2],
-  wanted_letters: u8,
+  desired_growth: u8,
 ) {
   own = Set.of(listed.map(tiny_text))
   taught = Set.of(others.map(tiny_text)).difference(own).keys().join(" ").upper_ascii()
   pupil = searcher_taught(own.keys().join(" "), taught)
   master = searcher_of("{own.keys().join(" ")} {taught}")
   plates = openings(helpers.phrase(offer.map(tiny_text).join(" ")), 6)
-  expect choose(pupil, plates, wanted_letters) == choose(master, plates, wanted_letters)
+  expect choose(pupil, plates, desired_growth) == choose(master, plates, desired_growth)
   for plate in plates {
-    expect answer(pupil, plate, wanted_letters) == answer(master, plate, wanted_letters)
+    expect answer(pupil, plate, desired_growth) == answer(master, plate, desired_growth)
   }
 }
 
@@ -177,14 +177,14 @@ test "taught words go first, and every word keeps its order of taste and its end
   listed: [Tiny; 8],
   others: [Tiny; 12],
   first: Tiny,
-  wanted_letters: u8,
+  desired_growth: u8,
 ) {
   own = Set.of(listed.map(tiny_text))
   taught = Set.of(others.map(tiny_text)).difference(own).keys().join(" ").upper_ascii()
   plate = plate_of("[]{tiny_text(first)}")
 
   // This is his taste if they're all his own.
-  lines = searcher_of("{own.keys().join(" ")} {taught}").lines(plate, wanted_letters)
+  lines = searcher_of("{own.keys().join(" ")} {taught}").lines(plate, desired_growth)
   near = lines.filter(line => line.cost is not none).map(line => line.words)
   far = lines.filter(line => line.cost is none).map(line => line.words)
   offered = near + far.filter(words => near.is_empty() or is_shouted(words))
@@ -195,6 +195,6 @@ test "taught words go first, and every word keeps its order of taste and its end
     expected[4] = closer
   }
 
-  proposals = propose(searcher_taught(own.keys().join(" "), taught), plate, wanted_letters)
+  proposals = propose(searcher_taught(own.keys().join(" "), taught), plate, desired_growth)
   expect proposals.map(proposal => proposal.cuts.map(cut => cut.word)) == expected
 }

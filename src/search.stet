@@ -64,21 +64,21 @@ fn draw_whims(known: Vocabulary, seed: Int) -> List<Int> {
 }
 
 // A line for each word that can lead to an ending, as far as his effort goes, cheapest first. An
-// ending costs more for each letter by which it adds fewer than `wanted_letters`.
-pub fn Searcher.lines(self, plate: Plate, wanted_letters: Int) -> List<Line> {
+// ending costs more for each letter by which it adds fewer than `desired_growth`.
+pub fn Searcher.lines(self, plate: Plate, desired_growth: Int) -> List<Line> {
   claim every line in result {
     every word in line.words { @known.has(word) }
   }
 
   var chart = @index.explore(plate.overhang() else return [])
   firsts = copy chart.moves(origin)
-  Search.of(self, plate, wanted_letters).follow_up(firsts, edit chart)
+  Search.of(self, plate, desired_growth).follow_up(firsts, edit chart)
 }
 
 // Lines for the taught words, cheapest first, and then for his own. Each kind has its own effort,
 // so that neither crowds the other out. If there are plenty of taught words, his own are left out,
 // apart from those that close.
-pub fn Searcher.lines_taught_first(self, plate: Plate, wanted_letters: Int) -> List<Line> {
+pub fn Searcher.lines_taught_first(self, plate: Plate, desired_growth: Int) -> List<Line> {
   claim every line in result {
     every word in line.words { @known.has(word) }
   }
@@ -86,7 +86,7 @@ pub fn Searcher.lines_taught_first(self, plate: Plate, wanted_letters: Int) -> L
   claim is_taught_first(@known, result)
 
   var chart = @index.explore(plate.overhang() else return [])
-  search = Search.of(self, plate, wanted_letters)
+  search = Search.of(self, plate, desired_growth)
   firsts = copy chart.moves(origin)
   taught = firsts.filter(first => @known.is_taught(search.word(first.word)))
   var own = firsts.filter(first => not @known.is_taught(search.word(first.word)))
@@ -117,10 +117,10 @@ type Search {
   used: Set<List<u8>>,
   leftmost: [u8],
   rightmost: [u8],
-  wanted_letters: Int,
+  desired_growth: Int,
 }
 
-fn Search.of(searcher: Searcher, plate: Plate, wanted_letters: Int) -> Search {
+fn Search.of(searcher: Searcher, plate: Plate, desired_growth: Int) -> Search {
   spans = grammar.spans(plate.words.map(word => grammar.steps(searcher.known.senses(word))))
   Search {
     searcher,
@@ -128,7 +128,7 @@ fn Search.of(searcher: Searcher, plate: Plate, wanted_letters: Int) -> Search {
     used: Set.of(plate.words.map(word => word.letters)),
     leftmost: plate.words[0].letters,
     rightmost: plate.words[plate.words.size - 1].letters,
-    wanted_letters,
+    desired_growth,
   }
 }
 
@@ -189,7 +189,7 @@ fn Search.first_promise(self, first: Move) -> Int {
     }
   }
 
-  least + max(@wanted_letters - @word(first.word).letters.size, 0)
+  least + max(@desired_growth - @word(first.word).letters.size, 0)
 }
 
 // Adds to `effort` the number of later moves that it tries.
@@ -286,7 +286,7 @@ fn Search.letters_or(self, word: Size?, otherwise: [u8]) -> [u8] {
 }
 
 fn Search.final_cost(self, path: Path) -> Int {
-  path.span.closed_cost() + max(@wanted_letters - path.letters, 0)
+  path.span.closed_cost() + max(@desired_growth - path.letters, 0)
 }
 
 // A guess at what a path will cost once it's closed, given its last move and its span after that.

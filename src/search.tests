@@ -1,8 +1,8 @@
 import ./helpers { Tiny, phrase, plate_of, tiny_text }
 
-fn found(listing: Str, marked: Str, wanted_letters: Int = 0) -> List<Text> {
+fn found(listing: Str, marked: Str, desired_growth: Int = 0) -> List<Text> {
   Searcher(Vocabulary.parse(listing))
-    .lines(plate_of(marked), wanted_letters)
+    .lines(plate_of(marked), desired_growth)
     .map(
       line => line.words.map(word => word.spelling).join(" ")
         + if line.cost is none { "?" } else { "" }
@@ -27,7 +27,7 @@ test "the same letters are spelled in the way that reads as grammar" {
 test "he takes a longer way round if more letters are wanted" {
   listing = "name: star nostar\nadverb: on"
   expect found(listing, "[]rats")[0] == "star"
-  expect found(listing, "[]rats", wanted_letters: 20)[0] == "nostar on"
+  expect found(listing, "[]rats", desired_growth: 20)[0] == "nostar on"
 }
 
 fn whims_by_word(known: Vocabulary, seed: Int) -> Map<Text, Int> {
@@ -55,13 +55,13 @@ fn is_closer(line: Line) -> Bool { line.words.size == 1 and line.cost is not non
 test "with no effort to spare, he still has five endings and every word that closes" (
   taught: [Tiny; 16],
   first: Tiny,
-  wanted_letters: u8,
+  desired_growth: u8,
 ) {
   words = Set.of(taught.map(tiny_text)).keys()
   searcher = Searcher(Vocabulary.parse("").revised(Set(), phrase(words.join(" "))))
   plate = plate_of("[]{tiny_text(first)}")
-  all_lines = searcher.lines(plate, wanted_letters)
-  few_lines = Searcher { ..searcher, max_effort: 0 }.lines(plate, wanted_letters)
+  all_lines = searcher.lines(plate, desired_growth)
+  few_lines = Searcher { ..searcher, max_effort: 0 }.lines(plate, desired_growth)
   expect few_lines == all_lines.filter(line => few_lines.has(line))
   expect few_lines.filter(is_closer) == all_lines.filter(is_closer)
   expect few_lines == all_lines or few_lines.count(line => line.cost is not none) >= 5
@@ -71,7 +71,7 @@ test "with no effort to spare, no taught word loses one of the first five places
   listed: [Tiny; 16],
   others: [Tiny; 16],
   first: Tiny,
-  wanted_letters: u8,
+  desired_growth: u8,
 ) {
   own = Set.of(listed.map(tiny_text))
   taught = Set.of(others.map(tiny_text)).difference(own)
@@ -79,8 +79,8 @@ test "with no effort to spare, no taught word loses one of the first five places
     Vocabulary.parse("name: {own.keys().join(" ")}").revised(Set(), phrase(taught.keys().join(" ")))
   searcher = Searcher(known)
   plate = plate_of("[]{tiny_text(first)}")
-  all_lines = searcher.lines(plate, wanted_letters)
-  few_lines = Searcher { ..searcher, max_effort: 0 }.lines_taught_first(plate, wanted_letters)
+  all_lines = searcher.lines(plate, desired_growth)
+  few_lines = Searcher { ..searcher, max_effort: 0 }.lines_taught_first(plate, desired_growth)
   expect few_lines.all(line => all_lines.has(line))
   expect few_lines.count(is_closer) == all_lines.count(is_closer)
   expect first_kinds(few_lines, taught) == first_kinds(all_lines, taught)

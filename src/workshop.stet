@@ -155,15 +155,19 @@ fn Workshop.offer(edit self, words: Phrase, chosen_end: End?) -> List<Text> {
     return ["That does not mirror the hanging letters, so it is not cut."] + @show()
   }
 
-  plate = engraver.choose(@searcher, placings, @wanted_letters(placings[0]))
-  end = if @history.current() is some(before) {
-    if plate.half_letters() == before.half_letters() { End.right } else { End.left }
-  } else {
-    plate.overhang()?.end
-  }
-
+  plate = engraver.choose(@searcher, placings, @desired_growth(placings[0]))
+  end = end_played(@history.current(), plate)
   prove turns.is_placing(@history.current(), words, chosen_end, plate, end)
   @take_turn(plate, end)
+}
+
+// The end where the player's words went to make `placed`. The engraver may have chosen it, and he
+// returns only the plate. A first offer counts as being at the end where it hangs.
+fn end_played(current: read Plate?, placed: Plate) -> End? {
+  before = current else return placed.overhang()?.end
+
+  // The middle is counted from the left end, so only words on the left change that count.
+  if placed.half_letters() == before.half_letters() { End.right } else { End.left }
 }
 
 // Each plate that the player's words could make.
@@ -209,7 +213,7 @@ fn Workshop.take_turn(edit self, plate: Plate, players_end: End?) -> List<Text> 
     return @leave(plate, "Letters still hang at his end, so he waits for you.")
   }
 
-  cuts = engraver.answer(@searcher, plate, @wanted_letters(plate))
+  cuts = engraver.answer(@searcher, plate, @desired_growth(plate))
   last = cuts.last() else return @leave(
     plate,
     "He sees no ending from here, and holds his chisel. Go on by yourself, or /undo.",
@@ -285,11 +289,11 @@ fn Workshop.keep(edit self, file_name: Str) -> List<Text> {
 
 fn Workshop.proposals(self) -> List<Proposal> {
   plate = @history.current() else return []
-  engraver.propose(@searcher, plate, @wanted_letters(plate))
+  engraver.propose(@searcher, plate, @desired_growth(plate))
 }
 
 // How many more letters he'd like on this plate. He counts from when it was last blank or closed.
-fn Workshop.wanted_letters(self, plate: Plate) -> Int {
+fn Workshop.desired_growth(self, plate: Plate) -> Int {
   settled = @history.turns.last_where(turn => turn.plate?.overhang() is none)
     else panic("the first plate is blank")
   settled_letters = if settled.plate is some(past) { spell(past.words).size } else { 0 }
