@@ -5,8 +5,6 @@ import ./search { Line, Searcher }
 import ./vocabulary { Vocabulary }
 import ./word { Word, spelled }
 
-const max_proposals = 5
-
 // A word, the end that it's for, and the plate once it's there.
 pub data Cut { word: Word, end: End, plate: Plate }
 
@@ -52,9 +50,7 @@ fn continues(word: Word, hanging: Overhang) -> Bool {
   agree(hanging.letters, hanging.end.opposite().outward(word.letters))
 }
 
-// His best words for the end that wants letters, with the taught ones first. He offers words of
-// his own that have no ending in sight only if no word has one, and if any word would close the
-// inscription, he offers one that does.
+// His best words for the end that wants letters, by the rules in proposals.stet.
 pub fn propose(searcher: Searcher, plate: Plate, desired_growth: Int) -> List<Proposal> {
   claim every proposal in result { may_cut_all(searcher.known, plate, proposal.cuts) }
   claim every proposal in result { proposal.last_plate().keeps(plate) }
@@ -67,19 +63,9 @@ pub fn propose(searcher: Searcher, plate: Plate, desired_growth: Int) -> List<Pr
     }
   }
 
-  var lines = searcher.lines_taught_first(plate, desired_growth)
-  if lines.any(line => line.cost is not none) {
-    lines.retain(line => line.cost is not none or searcher.known.is_taught(line.words[0]))
-  }
-
-  if lines.find_where(closes_at_once) is some(at) and at >= max_proposals {
-    lines.swap(at, max_proposals - 1)
-  }
-
-  lines.first_items(max_proposals).map(line => try_line(searcher.known, plate, line))
+  lines = searcher.lines_to_propose(plate, desired_growth)
+  lines.map(line => try_line(searcher.known, plate, line))
 }
-
-fn closes_at_once(line: Line) -> Bool { line.cost is not none and line.words.size == 1 }
 
 // Tries each word of a line on the plate, and panics if the search was wrong about one.
 fn try_line(known: Vocabulary, from: Plate, line: Line) -> Proposal {
@@ -154,8 +140,7 @@ pub fn choose(searcher: Searcher, plates: [Plate], desired_growth: Int) -> Plate
   if plates.size == 1 or plates[0].is_closed() { return plates[0] }
   ranks = plates.map(plate => {
     lines = searcher.lines(plate, desired_growth)
-    cost = lines.first()?.cost
-    (lines.is_empty(), cost is none, cost else 0)
+    if lines.first() is some(best) { (0, best.rank()) } else { (1, 0) }
   })
 
   plates[ranks.find_min_by(rank => rank) else panic("there are some")]

@@ -34,7 +34,7 @@ test "a word that closes is proposed, even if he would rather go on" {
     Vocabulary.parse("name: star nostar pastar mastar hastar lastar\nadverb: on ap am ah al")
   )
   proposals = propose(searcher, plate_of("[]rats"), 99)
-  expect proposals.size == max_proposals
+  expect proposals.size == 5
   expect proposals.last()?.cuts.size == 1
 }
 
@@ -185,8 +185,8 @@ test "taught words go first, and every word keeps its order of taste and its end
 
   // This is his taste if they're all his own.
   lines = searcher_of("{own.keys().join(" ")} {taught}").lines(plate, desired_growth)
-  near = lines.filter(line => line.cost is not none).map(line => line.words)
-  far = lines.filter(line => line.cost is none).map(line => line.words)
+  near = lines.filter(line => line.has_ending()).map(line => line.words)
+  far = lines.filter(line => not line.has_ending()).map(line => line.words)
   offered = near + far.filter(words => near.is_empty() or is_shouted(words))
   ranked = offered.filter(is_shouted) + offered.filter(words => not is_shouted(words))
   var expected = copy ranked.first_items(5)

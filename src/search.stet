@@ -1,6 +1,8 @@
 // For each word that fits an overhang, finds an ending that reads well. It's a beam search over the
 // lookahead's map. It follows only moves that can still close in time, so a narrow beam may miss
 // the best ending, but never the only one.
+part proposals
+
 import fnv
 import random
 import ./grammar { Span, Stage, Step, neighbor_cost }
@@ -16,9 +18,6 @@ const beam_width = 24
 // own words take at most about 2,400,000.
 const max_effort_once_taught = 3_000_000
 
-// Whatever the effort, he finds this many endings if there are that many, to fill his proposals.
-const min_endings = 5
-
 // These are on the scale of the grammar's costs.
 const word_cost = 1
 const whim_cost = 1
@@ -29,6 +28,12 @@ const unfinished_cost = 3  // The most that the beam holds against an end that's
 // Words to cut one after another, each opposite the letters that then hang. Without a cost, it's
 // one word whose ending is too far off to see.
 pub data Line { words: List<Word>, cost: Int? } where words.size > 0
+
+// Whether its ending is in sight.
+pub fn Line.has_ending(self) -> Bool { @cost is not none }
+
+// Lines with an ending in sight rank first, and the cheapest of those first of all.
+pub fn Line.rank(self) -> Int { @cost else Int.max_value() }
 
 pub type Searcher {
   pub readonly known: Vocabulary,
@@ -42,21 +47,25 @@ pub type Searcher {
 pub fn Searcher.new(take known: Vocabulary, seed: Int? = none) -> Searcher {
   whims = seed.map(number => draw_whims(known, number)) else List.filled(known.entries.size, 0)
   steps = known.entries.map(entry => grammar.steps(entry.senses))
-  is_taught = known.entries.any(entry => entry.listed_at is none)
-  max_effort: Int? = if is_taught { max_effort_once_taught } else { none }
+  has_taught_words = known.entries.any(entry => entry.is_taught())
+  max_effort: Int? = if has_taught_words { max_effort_once_taught } else { none }
   Searcher { index: Index(known), steps, whims, max_effort, known }
 }
 
-// Each word has the same chance of a whim, and keeps it whatever else is taught or banned.
+// Each word has the same chance of a whim, and keeps it whatever else is taught or banned. His own
+// words draw by their position, so moving one in vocabulary.txt changes seeded games.
 fn draw_whims(known: Vocabulary, seed: Int) -> List<Int> {
   var rng = random.new(seed), draws = List<Int>()
   known.entries.map(entry => {
-    draw = if entry.listed_at is some(at) {
-      while draws.size <= at { draws.push(rng.below(3)) }
-      draws[at]
-    } else {
-      var words_rng = random.new(i128(seed) + fnv.hash_64(entry.word.key()))
-      words_rng.below(3)
+    draw = match entry.source {
+      :listed(at) => {
+        while draws.size <= at { draws.push(rng.below(3)) }
+        draws[at]
+      }
+      :taught => {
+        var words_rng = random.new(i128(seed) + fnv.hash_64(entry.word.key()))
+        words_rng.below(3)
+      }
     }
 
     if draw == 0 { whim_cost } else { 0 }
@@ -73,42 +82,6 @@ pub fn Searcher.lines(self, plate: Plate, desired_growth: Int) -> List<Line> {
   var chart = @index.explore(plate.overhang() else return [])
   firsts = copy chart.moves(origin)
   Search.of(self, plate, desired_growth).follow_up(firsts, edit chart)
-}
-
-// Lines for the taught words, cheapest first, and then for his own. Each kind has its own effort,
-// so that neither crowds the other out. If there are plenty of taught words, his own are left out,
-// apart from those that close.
-pub fn Searcher.lines_taught_first(self, plate: Plate, desired_growth: Int) -> List<Line> {
-  claim every line in result {
-    every word in line.words { @known.has(word) }
-  }
-
-  claim is_taught_first(@known, result)
-
-  var chart = @index.explore(plate.overhang() else return [])
-  search = Search.of(self, plate, desired_growth)
-  firsts = copy chart.moves(origin)
-  taught = firsts.filter(first => @known.is_taught(search.word(first.word)))
-  var own = firsts.filter(first => not @known.is_taught(search.word(first.word)))
-  if taught.size >= min_endings { own.retain(first => first.to == closed) }
-  taught_lines = search.follow_up(taught, edit chart)
-  own_lines = search.follow_up(own, edit chart)
-
-  // The first part has only taught words...
-  prove every line in taught_lines { @known.is_taught(line.words[0]) }
-
-  // ...and the second has none.
-  prove every line in own_lines { not @known.is_taught(line.words[0]) }
-  taught_lines + own_lines
-}
-
-// Whether no line for a word of his own comes before one for a taught word.
-pub spec fn is_taught_first(known: Vocabulary, lines: [Line]) -> Bool {
-  every at, line in lines {
-    if known.is_taught(line.words[0]) {
-      every above in lines[..at] { known.is_taught(above.words[0]) }
-    }
-  }
 }
 
 type Search {
@@ -145,14 +118,15 @@ fn Search.follow_up(self, firsts: [Move], edit chart: Chart) -> List<Line> {
   promises = firsts.map(first => @first_promise(first))
   var found = List<(Line, Size)>(), endings = 0, effort = 0
   for at in List.filled_by(firsts.size, at => at).sorted_by(at => promises[at]) {
-    is_spent = endings >= min_endings and @searcher.max_effort is some(most) and effort > most
+    // Whatever the effort, he finds enough endings to fill his proposals, if there are that many.
+    is_spent = endings >= max_proposals and @searcher.max_effort is some(most) and effort > most
     if is_spent and firsts[at].to != closed { continue }
     line = @best_line(firsts[at], edit chart, edit effort)
-    if line.cost is not none { endings += 1 }
+    if line.has_ending() { endings += 1 }
     found.push((line, at))
   }
 
-  found.sorted_by(((line, at)) => (line.cost is none, line.cost else 0, at)).map(pair => pair.0)
+  found.sorted_by(((line, at)) => (line.rank(), at)).map(pair => pair.0)
 }
 
 // A line that's being searched. The outer words are none until it has added one at that end.

@@ -5,7 +5,7 @@ fn found(listing: Str, marked: Str, desired_growth: Int = 0) -> List<Text> {
     .lines(plate_of(marked), desired_growth)
     .map(
       line => line.words.map(word => word.spelling).join(" ")
-        + if line.cost is none { "?" } else { "" }
+        + if line.has_ending() { "" } else { "?" }
     )
 }
 
@@ -50,7 +50,7 @@ test "he has a distaste for a third of the taught words, as of his own" {
   }
 }
 
-fn is_closer(line: Line) -> Bool { line.words.size == 1 and line.cost is not none }
+fn is_closer(line: Line) -> Bool { line.words.size == 1 and line.has_ending() }
 
 test "with no effort to spare, he still has five endings and every word that closes" (
   taught: [Tiny; 16],
@@ -64,7 +64,7 @@ test "with no effort to spare, he still has five endings and every word that clo
   few_lines = Searcher { ..searcher, max_effort: 0 }.lines(plate, desired_growth)
   expect few_lines == all_lines.filter(line => few_lines.has(line))
   expect few_lines.filter(is_closer) == all_lines.filter(is_closer)
-  expect few_lines == all_lines or few_lines.count(line => line.cost is not none) >= 5
+  expect few_lines == all_lines or few_lines.count(line => line.has_ending()) >= 5
 }
 
 test "with no effort to spare, no taught word loses one of the first five places" (
@@ -88,7 +88,8 @@ test "with no effort to spare, no taught word loses one of the first five places
 
 // For the five lines that rank highest, whether each is for a word of his own, and is far off.
 fn first_kinds(lines: [Line], taught: Set<Text>) -> List<(Bool, Bool)> {
-  kinds = lines.map(line => (not taught.has(line.words[0].spelling), line.cost is none)).sorted()
+  kinds =
+    lines.map(line => (not taught.has(line.words[0].spelling), not line.has_ending())).sorted()
   copy kinds.first_items(5)
 }
 

@@ -2,8 +2,12 @@
 import ./senses { Class, Sense, Theme }
 import ./word { Word }
 
-// `listed_at` is the word's position among his own, banned or not. A taught word has none.
-pub data Entry { word: Word, senses: List<Sense>, listed_at: Size? = none }
+// A word of his own has its position in his listing, which counts the banned ones too.
+pub type Source = listed(at: Size) | taught
+
+pub data Entry { word: Word, senses: List<Sense>, source: Source }
+
+pub fn Entry.is_taught(self) -> Bool { @source == :taught }
 
 pub type Vocabulary {
   pub readonly entries: List<Entry>,  // The words that he may use.
@@ -49,7 +53,7 @@ pub fn Vocabulary.parse(text: Str) -> Vocabulary {
 }
 
 spec fn is_listed(by_key: Map<Text, Entry>) -> Bool {
-  every key, entry in by_key { entry.word.key() == key and entry.listed_at is not none }
+  every key, entry in by_key { entry.word.key() == key and not entry.is_taught() }
 }
 
 fn learn(edit by_key: Map<Text, Entry>, spelling: Str, sense: Sense) {
@@ -57,8 +61,8 @@ fn learn(edit by_key: Map<Text, Entry>, spelling: Str, sense: Sense) {
   claim is_listed(by_key)
 
   word = Word.of(spelling) else panic("a word has more than letters")
-  listed_at = by_key.size
-  edit known = by_key.get_or_insert(word.key(), Entry { word, senses: [], listed_at }).senses
+  source = Source.listed(by_key.size)
+  edit known = by_key.get_or_insert(word.key(), Entry { word, senses: [], source }).senses
 
   // Where a class is listed under two themes, the first stands.
   if not known.any(other => other.class == sense.class) { known.push(sense) }
@@ -108,7 +112,7 @@ fn stem_before_y(plain: Str) -> Str? {
 pub fn Vocabulary.find(self, key: Str) -> read Entry? { @by_key.get(key) }
 
 pub fn Vocabulary.is_taught(self, word: Word) -> Bool {
-  @find(word.key()) is some(entry) and entry.listed_at is none
+  @find(word.key()) is some(entry) and entry.is_taught()
 }
 
 // His words without those that have these keys, and with the taught ones after them.
@@ -122,12 +126,12 @@ pub fn Vocabulary.revised(self, banned: Set<Text>, taught: [Word]) -> Vocabulary
       == (@is_taught(word) or any other in taught { other.key() == word.key() })
   }
 
-  added = taught.map(word => Entry { word, senses: @senses(word) })
+  added = taught.map(word => Entry { word, senses: @senses(word), source: :taught })
   var by_key = @by_key
   for at, entry in added {
     invariant every key: Text {
       if any other in taught[..at] { other.key() == key } {
-        by_key.get(key) is some(found) and found.listed_at is none
+        by_key.get(key) is some(found) and found.is_taught()
       } else {
         by_key.get(key) == @by_key.get(key)
       }

@@ -2,6 +2,10 @@
 #
 # KIND is noun, verb, transitive or intransitive, whose regular forms are added, or else a Class
 # from senses.stet. An irregular plural or past follows a slash, as in man/men and run/ran.
+#
+# The order matters. A seed gives each word its whim by its position here (draw_whims in
+# search.stet), and position also breaks ties. So moving, adding or removing a word changes seeded
+# games, including those in sittings/ and README.md.
 
 article: a an
 determiner: the no my our your his her its some any this that
