@@ -99,10 +99,15 @@ fn EndIndex.last_word(self, prefix: Size) -> Size {
   if @prefixes[prefix].whole_count == 0 { @prefixes[prefix].shorter_word } else { prefix }
 }
 
-// For each count from 0 to all of these letters, the longest prefix that so many of them end with.
-pub fn EndIndex.scan(self, letters: [u8]) -> List<Size> {
-  var found = List<Size>.filled(letters.size + 1, empty)
-  for at, letter in letters { found[at + 1] = @step(found[at], letter) }
+// For each count from 0 to all of these letters, the longest prefix that they end with once that
+// many have been taken off their end.
+pub fn EndIndex.scan(self, letters: [u8]) -> List<u32> {
+  var found = List<u32>.filled(letters.size + 1, empty), prefix: Size = empty
+  for at, letter in letters {
+    prefix = @step(prefix, letter)
+    found[letters.size - 1 - at] = u32(prefix)
+  }
+
   found
 }
 

@@ -1,8 +1,9 @@
-// Maps the overhangs that the vocabulary can reach from one, and how far each is from an ending.
-// This looks only at letters. Words are named by their position in the vocabulary.
+// Works out how far each overhang that the vocabulary can reach is from an ending. This looks only
+// at letters. Words are named by their position in the vocabulary.
 //
-// Whatever he cuts, what's left hanging is the tail of a word or of the overhang that he began
-// with. The words' tails are many, so they're measured just once for each vocabulary.
+// Whatever he cuts, what's left hanging is the tail of a word, or of the origin, which is the
+// overhang that he began with. An Index measures the words' tails, once for each vocabulary. A
+// Chart adds those of one origin, and gives a search its moves.
 import ./end_index { EndIndex }
 import ./plate { End, Overhang }
 import ./vocabulary { Vocabulary }
@@ -19,61 +20,111 @@ fn one_further(distance: Distance) -> Distance {
   if distance < far_off { distance + 1 } else { distance }
 }
 
-// The last `size` letters of a word, hanging at one end.
-data Tail { end: End, word: Size, size: Size }
+// The last `size` letters of a word, or of the origin if `word` is none, hanging at one end.
+data Tail { end: End, word: Size?, size: Size }
 
-pub type Index {
-  ends: List<EndIndex>,
-  distances: List<List<List<Distance>>>,  // By a tail's end, word and size.
+type ByEnd<T> { left: T, right: T }
+
+fn by_end<T>(make: fn(End) -> T) -> ByEnd<T> { ByEnd { left: make(:left), right: make(:right) } }
+
+fn ByEnd.at(self, end: End) -> edit T {
+  if end == :left { @left } else { @right }
 }
 
+// A value for each tail of each word. A word's row is in order of size.
+type ByTail<T> { rows: ByEnd<List<List<T>>> }
+
+fn by_tail<T>(ends: ByEnd<EndIndex>, make_row: fn(End, [u8]) -> List<T>) -> ByTail<T> {
+  ByTail { rows: by_end(end => ends.at(end).letters.map(letters => make_row(end, letters))) }
+}
+
+fn ByTail.at(self, tail: Tail) -> edit T {
+  @rows.at(tail.end)[tail.word else panic("the origin has no row")][tail.size]
+}
+
+pub type Index { ends: ByEnd<EndIndex>, distances: ByTail<Distance> }
+
 pub fn Index.new(known: Vocabulary) -> Index {
-  ends = End.all.map(end => EndIndex(known, end))
+  ends = by_end(end => EndIndex(known, end))
   Index { distances: measure(ends), ends }
 }
 
-// Works back from the closed inscription, nearest tails first, and meets each tail just once.
-fn measure(ends: [EndIndex]) -> List<List<List<Distance>>> {
-  // For each end and word, its letters as scanned for the words of that end and of the other.
-  own_scans = ends.map(index => index.letters.map(letters => index.scan(letters)))
-  facing_scans = End.all.map(end => {
-    ends[Int(end)].letters.map(letters => ends[Int(end.opposite())].scan(letters))
-  })
-
-  // The tails that have the same letters as a prefix at the opposite end, under that end and
-  // prefix.
-  var absorbed_by = Map<(End, Size), List<Tail>>(), found = List<Tail>()
-  var distances = ends.map(index => index.letters.map(letters => unmeasured(letters)))
-  for end in End.all {
-    facing = ends[Int(end.opposite())]
-    for word, scan in facing_scans[Int(end)] {
-      found.push(Tail { end, word, size: 0 })
-      facing.each_last_prefix(scan[scan.size - 1], prefix => {
-        tail = Tail { end, word, size: facing.size(prefix) }
-        absorbed_by.get_or_insert((end.opposite(), prefix), []).push(tail)
-      })
-    }
-  }
-
+// Works back from the closed inscription, nearest tails first. So the first distance that a tail
+// gets is its least.
+fn measure(ends: ByEnd<EndIndex>) -> ByTail<Distance> {
+  var ways_back = WaysBack(ends), found = empty_tails(ends)
+  var distances = by_tail(ends, (_, letters) => unmeasured(letters))
   while not found.is_empty() {
     for tail in replace(edit found, []) {
-      end = Int(tail.end)
-      distance = one_further(distances[end][tail.word][tail.size])
-      passed = ends[end].letters[tail.word].size - tail.size
-
-      // This tail is what's left of a longer one, once a word has absorbed the letters between...
-      ends[Int(tail.end.opposite())].each_last_word(facing_scans[end][tail.word][passed], size => {
-        meet(Tail { ..tail, size: tail.size + size }, distance, edit distances, edit found)
+      distance = one_further(distances.at(tail))
+      ways_back.each_earlier(tail, earlier => {
+        edit known = distances.at(earlier)
+        if known == dead_end {
+          known = distance
+          found.push(earlier)
+        }
       })
-
-      // ...and what's left of its own word, once that has absorbed a whole tail.
-      for other in absorbed_by.swap_remove((tail.end, own_scans[end][tail.word][passed])) else [] {
-        meet(other, distance, edit distances, edit found)
-      }
     }
   }
 
   distances
+}
+
+// Nothing hangs at these, so each is the closed inscription.
+fn empty_tails(ends: ByEnd<EndIndex>) -> List<Tail> {
+  var tails = List<Tail>()
+  for end in End.all {
+    for word in 0..ends.at(end).letters.size { tails.push(Tail { end, word, size: 0 }) }
+  }
+
+  tails
+}
+
+// Finds the tails that are one cut before another. A tail's head is the rest of its word.
+type WaysBack {
+  ends: read ByEnd<EndIndex>,
+  heads: ByTail<u32>,         // The head, as a prefix at its own end.
+  facing_heads: ByTail<u32>,  // The longest prefix at the opposite end that the head ends with.
+
+  // Under an end and a prefix there, the tails at the opposite end that have the same letters.
+  absorbed_by: Map<(End, Size), List<Tail>>,
+}
+
+fn WaysBack.new(ends: ByEnd<EndIndex>) -> WaysBack {
+  heads = by_tail(ends, (end, letters) => ends.at(end).scan(letters))
+  facing_heads = by_tail(ends, (end, letters) => ends.at(end.opposite()).scan(letters))
+  WaysBack { ends, heads, absorbed_by: tails_by_prefix(ends, facing_heads), facing_heads }
+}
+
+fn tails_by_prefix(
+  ends: ByEnd<EndIndex>,
+  facing_heads: ByTail<u32>,
+) -> Map<(End, Size), List<Tail>> {
+  var tails = Map<(End, Size), List<Tail>>()
+
+  // An empty tail's head is a whole word, and each prefix that a word ends with is a tail of it.
+  for empty in empty_tails(ends) {
+    end = empty.end.opposite()
+    facing = ends.at(end)
+    facing.each_last_prefix(facing_heads.at(empty), prefix => {
+      tails.get_or_insert((end, prefix), []).push(Tail { ..empty, size: facing.size(prefix) })
+    })
+  }
+
+  tails
+}
+
+// Passes on each tail that one cut turns into this one, but may skip those passed on before.
+fn WaysBack.each_earlier(edit self, tail: Tail, visit: fn(Tail)) {
+  // This tail is what's left of a longer one, once a word has absorbed the letters between...
+  @ends.at(tail.end.opposite()).each_last_word(@facing_heads.at(tail), size => {
+    visit(Tail { ..tail, size: tail.size + size })
+  })
+
+  // ...and what's left of its own word, once its head has absorbed a whole tail. Many words share a
+  // head, but the nearest to an ending comes first, and no later one could give these tails a
+  // shorter distance. So the entry can go, which saves going through it again for each word.
+  for absorbed in @absorbed_by.swap_remove((tail.end, @heads.at(tail))) else [] { visit(absorbed) }
 }
 
 // The distances of these letters' tails, by size, before any ending has been found.
@@ -81,36 +132,23 @@ fn unmeasured(letters: [u8]) -> List<Distance> {
   List.filled_by(letters.size + 1, size => if size == 0 { 0 } else { dead_end })
 }
 
-fn meet(
-  tail: Tail,
-  distance: Distance,
-  edit distances: List<List<List<Distance>>>,
-  edit found: List<Tail>,
-) {
-  edit known = distances[Int(tail.end)][tail.word][tail.size]
-  if known == dead_end {
-    known = distance
-    found.push(tail)
-  }
-}
-
 // The distances of an overhang's tails, by size.
 fn Index.measure_overhang(self, hanging: Overhang) -> List<Distance> {
-  end = Int(hanging.end.opposite())
-  facing = @ends[end]
-  scan = facing.scan(hanging.letters)
+  end = hanging.end.opposite()
+  facing = @ends.at(end)
+  facing_heads = facing.scan(hanging.letters)
   var distances = unmeasured(hanging.letters)
-  facing.each_last_prefix(scan[hanging.letters.size], prefix => {
+  facing.each_last_prefix(facing_heads[0], prefix => {
     size = facing.size(prefix)
     for word in facing.words(prefix) {
-      left_over = @distances[end][word][facing.letters[word].size - size]
+      left_over = @distances.at(Tail { end, word, size: facing.letters[word].size - size })
       distances[size] = min(distances[size], one_further(left_over))
     }
   })
 
   for size in 0..hanging.letters.size {
     if distances[size] == dead_end { continue }
-    facing.each_last_word(scan[hanging.letters.size - size], absorbed => {
+    facing.each_last_word(facing_heads[size], absorbed => {
       distances[size + absorbed] = min(distances[size + absorbed], one_further(distances[size]))
     })
   }
@@ -121,8 +159,8 @@ fn Index.measure_overhang(self, hanging: Overhang) -> List<Distance> {
 // Cutting `word` at `end` leads to the place at position `to`, which is `distance` from an ending.
 pub data Move { word: Size, end: End, to: Size, distance: Distance }
 
-// One overhang, as the last `size` letters of a word, or of the origin if `word` is none.
-data Place { end: End, word: Size?, size: Size, moves: List<Move>? = none }
+// A tail that a search has come to, and its moves, once they have been worked out.
+data Place { tail: Tail, moves: List<Move>? = none }
 
 // The positions of the closed inscription, and of the overhang that's being explored.
 pub const closed = 0
@@ -139,8 +177,11 @@ pub type Chart {
 }
 
 pub fn Index.explore(self, from: Overhang) -> Chart {
-  start = Place { end: from.end, word: none, size: from.letters.size }
-  places: List<Place> = [Place { ..start, size: 0, moves: [] }, start]
+  start = Tail { end: from.end, word: none, size: from.letters.size }
+  places: List<Place> = [
+    Place { tail: Tail { ..start, size: 0 }, moves: [] },
+    Place { tail: start },
+  ]
   Chart { index: self, from, from_distances: @measure_overhang(from), places }
 }
 
@@ -152,16 +193,16 @@ pub fn Chart.moves(edit self, at: Size) -> edit List<Move> {
 }
 
 fn Chart.find_moves(edit self, at: Size) -> List<Move> {
-  place = copy @places[at]
-  end = place.end.opposite()
-  facing = @index.ends[Int(end)]
+  tail = @places[at].tail
+  end = tail.end.opposite()
+  facing = @index.ends.at(end)
   var moves = List<Move>()
-  for word in facing.fitting(@letters(place)) {
+  for word in facing.fitting(@letters(tail)) {
     size = facing.letters[word].size
-    next = if size < place.size {
-      Place { ..place, size: place.size - size }
+    next = if size < tail.size {
+      Tail { ..tail, size: tail.size - size }
     } else {
-      Place { end, word, size: size - place.size }
+      Tail { end, word, size: size - tail.size }
     }
 
     distance = @distance(next)
@@ -173,20 +214,19 @@ fn Chart.find_moves(edit self, at: Size) -> List<Move> {
   moves
 }
 
-fn Chart.letters(self, place: Place) -> [u8] {
-  word = place.word else return @from.letters.last_items(place.size)
-  @index.ends[Int(place.end)].letters[word].last_items(place.size)
+fn Chart.letters(self, tail: Tail) -> [u8] {
+  word = tail.word else return @from.letters.last_items(tail.size)
+  @index.ends.at(tail.end).letters[word].last_items(tail.size)
 }
 
-fn Chart.distance(self, place: Place) -> Distance {
-  word = place.word else return @from_distances[place.size]
-  @index.distances[Int(place.end)][word][place.size]
+fn Chart.distance(self, tail: Tail) -> Distance {
+  if tail.word is none { @from_distances[tail.size] } else { @index.distances.at(tail) }
 }
 
-// Places with the same letters at the same end share a position.
-fn Chart.position(edit self, place: Place) -> Size {
-  if place.size == 0 { return closed }
-  at = @positions.get_or_insert(Overhang { end: place.end, letters: @letters(place) }, @places.size)
-  if at == @places.size { @places.push(place) }
+// Tails with the same letters at the same end share a position.
+fn Chart.position(edit self, tail: Tail) -> Size {
+  if tail.size == 0 { return closed }
+  at = @positions.get_or_insert(Overhang { end: tail.end, letters: @letters(tail) }, @places.size)
+  if at == @places.size { @places.push(Place { tail }) }
   at
 }

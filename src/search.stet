@@ -1,5 +1,5 @@
 // For each word that fits an overhang, finds an ending that reads well. It's a beam search over the
-// lookahead's map. It follows only moves that can still close in time, so a narrow beam may miss
+// lookahead's Chart. It follows only moves that can still close in time, so a narrow beam may miss
 // the best ending, but never the only one.
 part proposals
 
