@@ -43,30 +43,6 @@ test "he puts the middle where he can see an ending" {
   expect chosen.overhang()?.letters.size == 3
 }
 
-// The model is a text with a bar at its middle. It can go on if the two sides mirror so far.
-fn mirrors(text: Str) -> Bool {
-  (left, some(right)) = text.cut('|') else panic("no middle")
-  every i in 0..min(left.size, right.size) { left[left.size - 1 - i] == right[i] }
-}
-
-fn excess_on_left(text: Str) -> Int { 2 * text.cut('|').0.size + 1 - text.size }
-
-fn at_short_end(text: Str, word: Str) -> Text {
-  if excess_on_left(text) > 0 { "{text}{word}" } else { "{word}{text}" }
-}
-
-fn is_safe(text: Str, words: [Text]) -> Bool {
-  mirrors(text)
-    and (excess_on_left(text) == 0 or words.any(word => mirrors(at_short_end(text, word))))
-}
-
-fn closes_within(text: Str, words: [Text], count: Int) -> Bool {
-  mirrors(text)
-    and (excess_on_left(text) == 0
-      or (count > 0
-        and words.any(word => closes_within(at_short_end(text, word), words, count - 1))))
-}
-
 test "he proposes the words with an ending in sight, or else those with one further off" (
   listed: [Tiny; 5],
   first: Tiny,
@@ -74,19 +50,20 @@ test "he proposes the words with an ending in sight, or else those with one furt
 ) {
   words = Set.of(listed.map(tiny_text)).keys()
   text = if end == :left { "{tiny_text(first)}|" } else { "|{tiny_text(first)}" }
-  ending = words.filter(word => closes_within(at_short_end(text, word), words, 7))
-  far = words.filter(word => Board.printed(text).then(word).can_close(words))
+  board = Board.printed(text)
+  ending = words.filter(word => board.then(word).closes_within(words, 7))
+  far = words.filter(word => board.then(word).can_close(words))
 
   proposals = propose(searcher_of(words.join(" ")), plate_of(text.replace("|", "[]")), 0)
   expect proposals.map(proposal => proposal.cuts[0].word.spelling).sorted()
     == (if ending.is_empty() { far } else { ending }).sorted()
   for proposal in proposals {
     expect proposal.has_ending() == not ending.is_empty()
-    var built = text
+    var built = board
     for cut in proposal.cuts {
-      built = at_short_end(built, cut.word.spelling)
-      expect is_safe(built, words)
-      expect word.spell(cut.plate.words) == built.replace("|", "").bytes
+      built = built.then(cut.word.spelling)
+      expect built.is_safe(words)
+      expect word.spell(cut.plate.words) == (built.left + built.right).bytes
     }
   }
 }
@@ -97,11 +74,12 @@ test "among many words that fit, he proposes five, and one closes if any would" 
   desired_growth: u8,
 ) {
   words = Set.of(listed.map(tiny_text)).keys()
-  text = "|{tiny_text(first)}"
-  ending = words.filter(word => closes_within(at_short_end(text, word), words, 2))
-  closes = words.any(word => closes_within(at_short_end(text, word), words, 0))
+  board = Board.printed("|{tiny_text(first)}")
+  ending = words.filter(word => board.then(word).closes_within(words, 2))
+  closes = words.any(word => board.then(word).closes_within(words, 0))
 
-  proposals = propose(searcher_of(words.join(" ")), plate_of("[]{text[1..]}"), desired_growth)
+  plate = plate_of("[]{tiny_text(first)}")
+  proposals = propose(searcher_of(words.join(" ")), plate, desired_growth)
   expect min(ending.size, 5) <= proposals.size <= 5
   expect proposals.any(proposal => proposal.cuts[0].plate.is_closed()) == closes
 }
