@@ -1,6 +1,7 @@
 // Plays with words that are taught and typed with any capitals, and checks each word that he
 // writes.
 import ./board { backward }
+import ./replies { announced, description, is_inscription, is_numbered, numbered_word, quotation }
 import ./vocabulary { Vocabulary }
 import ./workshop { Workshop }
 
@@ -52,16 +53,15 @@ fn Spellings.check_sentences(self, text: Str) {
 
 fn Spellings.check_reply(self, reply: [Text]) {
   for line in reply {
-    if line.starts_with("He answers") {
-      for word in line.split('"').list()[1].words() { @check_word(word) }
-    } else if line.starts_with("    ") and not line.starts_with("     ") {
+    if announced(line) is some((_, words)) {
+      for word in words { @check_word(word) }
+    } else if is_inscription(line) {
       @check_sentences(line)
-    } else if line.starts_with("  ") and line[2].is_digit() {
-      columns = line.words_n(3)
-      @check_word(columns[1])
-      if reply[0] == "He has these endings in mind:" { @check_sentences(columns[2]) }
+    } else if is_numbered(line) {
+      @check_word(numbered_word(line))
+      if reply[0] == "He has these endings in mind:" { @check_sentences(description(line)) }
     } else {
-      if line.starts_with("\"") { @check_sentences(line.split('"').list()[1]) }
+      if line.starts_with("\"") { @check_sentences(quotation(line)) }
       for quoted in line.words().filter(word => word.starts_with("'")) {
         @check_word(quoted.trim_chars(ascii_set("',.")))
       }

@@ -1,5 +1,6 @@
 // Plays generated games through the workshop, and checks each reply against a plain model.
 import ./board { Board, Side, around_rim, backward, only_letters }
+import ./replies { announced, description, is_inscription, is_numbered, is_rim_row, numbered_word }
 import ./vocabulary { Vocabulary }
 import ./workshop { Workshop }
 
@@ -228,7 +229,8 @@ fn Game.take_turn(edit self, reply: [Text], placed: Board, players_side: Side) {
   } else {
     (side, words) = announced(reply[0]) else panic("he doesn't answer")
     expect side != players_side
-    for word in if side == :left { words.reversed() } else { words } {
+    for spelling in if side == :left { words.reversed() } else { words } {
+      word = spelling.lower_ascii()
       expect board.long_side() == players_side and @known().has(word)
       board = board.then(word)
       expect board.is_safe(@known())
@@ -300,7 +302,7 @@ fn check_view(view: [Text], board: Board) {
   side = board.long_side() else {
     expect backward(only_letters(line)) == only_letters(line)
     expect view.last() == "The inscription is closed."
-    rim = view.filter(row => row.starts_with("     ") or row.is_empty())
+    rim = view.filter(row => is_rim_row(row) or row.is_empty())
     if only_letters(line).size > 96 {
       expect rim.all(row => row.is_empty())
     } else {
@@ -393,18 +395,12 @@ fn check_ending(ending: Board, board: Board, known: [Text]) {
 }
 
 fn inscription(lines: [Text]) -> Text {
-  [line] = lines.filter(line => line.starts_with("    ") and not line.starts_with("     "))
-    else panic("there isn't exactly one inscription")
+  [line] =
+    lines.filter(line => is_inscription(line)) else panic("there isn't exactly one inscription")
   line
 }
 
 fn printed_board(lines: [Text]) -> Board { Board.printed(inscription(lines)) }
-
-// The side and the words that he says he has cut.
-fn announced(remark: Str) -> (Side, List<Text>)? {
-  (name, some(rest)) = (try remark.strip_prefix("He answers on the ")).cut(':') else return none
-  (try Side.from_name(name), board.printed_words(rest.replace("\"", "")))
-}
 
 // The board that a reply shows, less the words that he says he has cut.
 fn without_answer(reply: [Text]) -> Board {
@@ -412,23 +408,18 @@ fn without_answer(reply: [Text]) -> Board {
   printed_board(reply).without_words(side, words.size)
 }
 
-// The lines that have a number, a word and a description.
-fn numbered(lines: [Text]) -> List<Text> {
-  lines.filter(line => line.starts_with("  ") and line[2].is_digit())
-}
+fn numbered(lines: [Text]) -> List<Text> { lines.filter(line => is_numbered(line)) }
 
 fn with_endings(view: [Text]) -> List<Text> {
   numbered(view).filter(line => not line.ends_with("no ending in sight"))
 }
-
-fn description(line: Str) -> Text { line.words_n(3)[2] }
 
 // How many more words a proposal's line says that its ending takes.
 fn words_to_go(line: Str) -> Int {
   description(line).words().filter_map(word => word.to_int()).sum()
 }
 
-fn listed_word(line: Str) -> Text { (line.words().get(1) else panic("no word")).lower_ascii() }
+fn listed_word(line: Str) -> Text { numbered_word(line).lower_ascii() }
 
 test "every reply in a game agrees with the model" (
   alphabet: Alphabet,
