@@ -2,7 +2,7 @@
 import ./grammar { Job }
 import ./reading { Part, Reading, Sentence, capitalized }
 import ./senses { Theme }
-import ./symbols { deed, meaning, pick }
+import ./symbols { deed, meaning, pick, pick_position }
 import ./word { spell }
 
 // Returns paragraphs. In a long inscription he expounds the first, middle and last sentences.
@@ -84,14 +84,20 @@ fn expound(sentence: Sentence) -> Text {
   "\"{sentence.text()}\" {glossary(things)}{lesson}"
 }
 
+// The ways to say what a word means. `echo` stands in for the verb after "and so".
+table Gloss    | verb: Str             | echo: Str {
+  stands_for   | "stands for"          | "does"
+  old_sign     | "is the old sign for" | "is"
+  only_meaning | "can only mean"       | "does"
+}
+
 // Says what the first two things mean.
 fn glossary(things: [Part]) -> Text {
   first = things.first() else return ""
-  verb = pick("stands for|is the old sign for|can only mean", first.word.letters)
-  opening = "Here '{first.text}' {verb} {meaning(first)}"
+  gloss = Gloss.all[pick_position(Gloss.all.size, first.word.letters)]
+  opening = "Here '{first.text}' {gloss.verb} {meaning(first)}"
   second = things.get(1) else return "{opening}. "
-  echo = if verb.starts_with("is ") { "is" } else { "does" }
-  if meaning(second) == meaning(first) { return "{opening}, and so {echo} '{second.text}'. " }
+  if meaning(second) == meaning(first) { return "{opening}, and so {gloss.echo} '{second.text}'. " }
   "{opening}, and '{second.text}' is {meaning(second)}. "
 }
 

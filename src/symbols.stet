@@ -2,12 +2,17 @@
 import ./reading { Part }
 import ./senses { Theme }
 
-// One of the choices, which are set apart by bars. The same letters always pick the same one.
+// One of the choices, which are set apart by bars.
 pub fn pick(choices: Str, letters: [u8]) -> Text {
+  options = choices.split('|').list()
+  options[pick_position(options.size, letters)]
+}
+
+// A position among `count` choices. The same letters always pick the same one.
+pub fn pick_position(count: Size, letters: [u8]) -> Size {
   var hash: u32 = 0
   for letter in letters { hash = (hash +% u32(letter)) *% 2654435761 }
-  options = choices.split('|').list()
-  options[Int(hash >> 16) % options.size]
+  Int(hash >> 16) % count
 }
 
 // The thing that a noun or a pronoun stands for, as a singular noun phrase.
