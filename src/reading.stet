@@ -14,7 +14,7 @@ pub type Part {
   claim letters_in(@text) == @word.letters and is_prose(@text)
 
 pub data Sentence { parts: List<Part> }
-pub data Reading { sentences: List<Sentence>, strain: Int }
+pub data Reading { sentences: List<Sentence> }
 
 pub spec fn Sentence.letters(self) -> [u8] { @parts.flat_map(part => part.word.letters) }
 pub spec fn Reading.letters(self) -> [u8] { @sentences.flat_map(sentence => sentence.letters()) }
@@ -48,18 +48,13 @@ pub fn read_words(known: Vocabulary, words: [Word]) -> Reading {
 
   last = trails[trails.size - 1]
   var at = last.find_min_by(trail => trail.cost + trail.step.to.end_cost) else panic("no step")
-  var strain = last[at].cost + last[at].step.to.end_cost
-  for i in 1..words.size {
-    strain += grammar.neighbor_cost(words[i - 1].letters, words[i].letters)
-  }
-
   var steps = List<Step>()
   for _, choices in reverse trails {
     steps.push(choices[at].step)
     at = choices[at].previous
   }
 
-  Reading { sentences: split_sentences(known, words, steps.reversed()), strain }
+  Reading { sentences: split_sentences(known, words, steps.reversed()) }
 }
 
 fn cheapest_trail(before: read List<Trail>?, step: Step) -> Trail {

@@ -16,6 +16,18 @@ test "well-known palindromes get their punctuation back" {
   }
 }
 
+// What the grammar charges for the way that he has read some words.
+fn strain(reading: Reading) -> Int {
+  parts = reading.sentences.flat_map(sentence => sentence.parts)
+  var cost = parts[0].step.from.begin_cost + parts[parts.size - 1].step.to.end_cost
+  for at in 1..parts.size {
+    cost += joint(parts[at - 1].step.to, parts[at].step.from).cost
+    cost += grammar.neighbor_cost(parts[at - 1].word.letters, parts[at].word.letters)
+  }
+
+  cost + parts.sum(part => part.step.cost)
+}
+
 test "grammar is less of a strain than a slip or a jumble" {
   known = vocabulary.standard()
   for (good, bad) in [
@@ -25,7 +37,7 @@ test "grammar is less of a strain than a slip or a jumble" {
     ("the king sleeps", "sleeps the king"),
     ("dogs sleep", "dogs sleep and"),
   ] {
-    expect read_words(known, phrase(good)).strain < read_words(known, phrase(bad)).strain
+    expect strain(read_words(known, phrase(good))) < strain(read_words(known, phrase(bad)))
   }
 }
 
