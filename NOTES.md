@@ -36,7 +36,7 @@
 **How he reads and writes**
 - He sets the punctuation, and the capitals of his own words, by his own reading, and they may change as words are added. "Greek", "Latin" and "Roman" always have theirs.
 - He guesses the grammar of a taught or unknown word from its spelling, and takes a capitalized one for a name. A banned word is read as before.
-- He adds no capital to a taught or unknown word, even "i've", unless it begins a sentence. There "eBay" is "EBay". A word on the plate that he forgets goes back to the capitals that I typed, if I typed it.
+- A taught or unknown word, even "i've", gains a capital only where it begins a sentence. There "eBay" is "EBay". A word on the plate that he forgets goes back to the capitals that I typed, if I typed it.
 - He expounds at most three sentences, and doesn't draw a plate of more than 96 letters.
 
 **The lists and their files**
@@ -46,7 +46,3 @@
 - A line of a `--words` file is skipped whole if an offer would complain of any word in it.
 - `/keep` takes the rest of the line as the file's name, which may be any path. It follows a link, and takes a device such as /dev/null for something like a pipe.
 - `/keep` goes by a file's bytes and not by its name, so it may replace a copy of a text that it kept. A `/keep` that failed wrote no text, for this purpose. A file that changes while he's replacing it holds something else.
-
-**Limits**
-- Nothing is saved but the lists, and those only by `/keep`.
-- A first offer of hundreds of thousands of nearly identical letters takes time that grows as the square of its length.

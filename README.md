@@ -1,11 +1,14 @@
 # The Two-Way Inscription
 
-Build a palindrome outward from its middle, in a terminal. You offer a word, and an engraver answers at the opposite end. He tracks the letters that are left hanging, looks eight words ahead for an ending that reads as grammar, and proposes words for your next turn. When the inscription closes, he draws the plate and solemnly explains it.
+This is a terminal game for writing palindromes, which read the same in both directions. You build one outward from its middle with an engraver. You offer a word at one end of his plate, and he answers at the other. He tracks the letters that are left hanging, and looks eight words ahead for an ending that reads as grammar.
+
+## How to play
+Build the program and start it. The seed makes him play as shown here. Without one, his taste varies from game to game.
 
     stet build
     tmp/main --seed 3
 
-Type `wolf`:
+Type `wolf` as your first word.
 
     He answers on the right: "flows".
 
@@ -15,14 +18,36 @@ Type `wolf`:
     He proposes:
       1. his        leaves HI on the left, 3 words from an ending
       2. its        leaves IT on the left, 3 words from an ending
-      ...
+      3. rots       leaves ROT on the left, 3 words from an ending
+      4. wars       leaves WAR on the left, 3 words from an ending
+      5. wades      leaves WADE on the left, 3 words from an ending
 
-The bar marks the middle, and the brackets hold the hanging letters. Now type any word or phrase that ends in S, or the number of a proposal. `/hint` shows the endings that he has in mind, `/finish` has him cut one, `/undo` takes back a turn, and `/help` lists the rest. Without `--seed`, his taste varies from game to game.
+The bar marks the middle, and the brackets hold the hanging letters, which have no partner yet. So the left end needs a word or a phrase that ends in S. You can take a proposal by its number, or think of your own. Type `Thomas`.
 
-Many English words can't be spelled backward by others, such as "house". He says so, and you can go on by yourself or undo. His own words are in src/vocabulary.txt.
+    He answers on the right: "am oh Tod".
+
+        ... Thomas. Wolf |flows. Am? Oh, T[od]
+
+    Hanging on the right: OD. The left end wants -DO
+    He proposes:
+      1. do         closes the inscription
+      2. redo       leaves RE on the left, 3 words from an ending
+      3. ado        leaves A on the left, 5 words from an ending
+      4. undo       leaves UN on the left, 4 words from an ending
+      5. dodo       leaves DO on the left, 7 words from an ending
+
+Type `1`. No letters hang now, so he draws the plate, prints these lines and solemnly explains what they mean.
+
+        Do Thomas! Wolf flows. Am? Oh, Tod.
+
+    The inscription is closed.
+
+You can go on building outward, start a blank plate with `/new`, or leave with `/quit`.
+
+Your words normally go at the end that wants letters. To choose the end yourself, type `/left WORDS` or `/right WORDS`. `/hint` shows the endings that he has in mind, and `/finish` has him cut one. `/undo` takes back a turn, and `/help` lists every command.
 
 ## Choosing his words
-There are two lists: words that you have taught him, and words of his own that you have banned.
+His own words are in src/vocabulary.txt. He also has two lists: the words that you have taught him, and the words of his own that you have banned.
 
 | Type | To |
 |-|-|
@@ -32,15 +57,12 @@ There are two lists: words that you have taught him, and words of his own that y
 | `/words` | see both lists |
 | `/keep FILE` | save both lists |
 
-So after `Peter`, `/teach rete` gives him a word that closes it. Capitals don't tell words apart, but apostrophes do, and each form is its own word: banning "rat" leaves "rats". A change is one turn, which cuts nothing and which `/undo` takes back. `/new` keeps the lists. A banned word stays on the plate, and you may still cut one yourself.
+Capitals don't tell words apart, but apostrophes do, and each form is its own word, so banning "rat" leaves "rats". A change is one turn, which cuts nothing and which `/undo` takes back. `/new` keeps the lists. A banned word stays on the plate, and you may still cut one yourself.
 
-A taught word is written with the capitals that you taught it with, however you type it later, and a word that he doesn't know keeps those that it was cut with. A sentence still begins with a capital.
+A taught word keeps the capitals that you taught it with, however you type it later, and an unknown word keeps those that it was cut with. When a taught word fits and can lead to an ending, he proposes it ahead of his own words.
 
-Taught words come first. When one fits the hanging letters and can lead to an ending, he proposes it ahead of his own words, which get the places that are left. So after `wolf`, `/teach Thomas` makes "Thomas" proposal 1. One whose ending is further off than he looks comes after the other taught words, and `/hint` skips its number. If any word would close the inscription, one of the five does. His answers, and the later words of his endings, don't favor taught words.
-
-    tmp/main --words mine.txt
-
-That starts with the lists that a file gives, and `/undo` can't take those back. Its lines apply in order. Each is a `/teach`, `/ban` or `/nonames` command, or bare words to teach, so a file from `/keep` works, and so does a dictionary of one word to a line. A `#` and the rest of its line are a comment, whatever it contains, though not in a line that you type. Blank lines and comments are ignored, and a warning says how many other lines were skipped. If the file can't be read, the program names it and exits with 1.
+### Saving and loading the lists
+`tmp/main --words mine.txt` starts with the lists that a file gives, and `/undo` can't take those back. Its lines apply in order. Each is a `/teach`, `/ban` or `/nonames` command, or bare words to teach, so a file from `/keep` works, and so does a dictionary. A `#` and the rest of its line are a comment, though not in a line that you type. Blank lines and comments are ignored, and a warning says how many other lines were skipped. If the file can't be read, the program names it and exits with 1.
 
 `/keep` replaces a file only if it's empty, or if it holds exactly one of these:
 - A text that `/keep` wrote earlier in this run, whatever `/undo` or `/new` came since.
@@ -48,7 +70,19 @@ That starts with the lists that a file gives, and `/undo` can't take those back.
 
 He leaves any other file untouched, and asks for another name. So to add to saved lists, start with `--words`. He can't write a file that he can't read, or something like a folder or a pipe. A file is replaced whole or not at all.
 
-With 10,000 taught words of up to 100 letters, every turn that we have timed takes under three seconds. A full dictionary is slower, and so are some lists of far longer words. Where thousands of words fit, he follows up only the most promising, so he may miss the ending that reads best. This table has the slowest lists that we know of each kind, measured on one core. A short first offer is the slowest turn, and a change to the lists takes about as long as starting.
+## Known limits
+- He has no answer to many words, such as "house". He says so, and you can go on by yourself or undo.
+- He doesn't say why he leaves out a taught word that leads to no ending.
+- If taught words with far-off endings fill all five proposals, `/hint` and `/finish` have no ending.
+- He picks "a" or "an" by spelling and not by sound, so he may write "a heir" or "an user".
+- Nothing is saved but the lists, and those only by `/keep`.
+- Only the last `--words` counts, and there's no warning about the others.
+- Pasting a large kept file is far slower than `--words`, since each line is a turn. With 10,000 words it takes minutes.
+- A first offer of hundreds of thousands of nearly identical letters takes time that grows as the square of its length.
+- Where thousands of words fit, he may miss the ending that reads best.
+- Large lists slow him down. With 10,000 taught words of up to 100 letters, every turn that we have timed takes under three seconds, but longer words or a full dictionary can take more.
+
+This table has the slowest lists that we know of each kind, measured on one core. A short first offer is the slowest turn, and a change to the lists takes about as long as starting.
 
 | Taught words | Seconds to start | Then, for the slowest first offer |
 |-|-|-|
@@ -63,69 +97,23 @@ With 10,000 taught words of up to 100 letters, every turn that we have timed tak
 | A dictionary of 370,000, which needs 900 MB | 2.6 | 3 to 4 |
 
 ## What's proved
-**The plate**
-- The letters of a closed plate's words read the same backward.
-- The hanging letters that a plate reports are exactly those with no partner across the middle, and every other letter equals its partner. That holds for every plate, so it holds after an undo.
-- A blank plate takes any words. A plate that has been started refuses words only if they don't mirror the hanging letters.
+- **The plate.** A closed plate reads the same backward. The hanging letters are exactly those with no partner, including after an undo. Words are refused only if they don't mirror the hanging letters, and a refusal changes nothing.
+- **Turns.** Words that fit make one turn, which adds just them at your end and any words of his at the other. `/finish` cuts the ending of the first proposal that has one. `/undo` restores the plate, the lists and the proposals of one turn before. Only `/undo` and `/new` take letters away or move the middle.
+- **The lists.** His vocabulary is exactly his own words and the taught ones, less those that are banned or forgotten. Only `/teach`, `/ban`, `/nonames` and `/undo` change it.
+- **The engraver.** He proposes and cuts only words in that vocabulary, opposite the hanging letters. He makes at most five proposals, with no word of his own above a taught one.
+- **The screen.** After each turn and each undo, unless the plate is blank, the reply has a line with just the plate's letters. If any hang, it brackets exactly those and marks the middle.
+- **Your files.** The one function that writes a file first reads it, and writes only if it's missing, empty, or holds a text that he has noted as replaceable.
 
-**A turn** (src/turns.stet states these)
-- Words that fit, or the number of a proposal, make exactly one turn. It adds your words at your end, and nothing else but words from his vocabulary at the opposite end.
-- A refused word, a number with no proposal, a line that can't be read, an empty line, `/hint`, `/words`, `/keep`, `/help` and `/quit` leave the plate, the lists and their history as they were.
-- `/undo` takes back exactly one turn, if there is one, and leaves the plate, the lists and their history as they were before that turn. He then makes the same proposals.
-- `/finish` cuts the ending of the first proposal that has one, in one turn. If no proposal has one, it changes nothing, even if a word that he left out has an ending.
-- `/new` is one turn, unless the plate is blank already.
-- Only `/undo` and `/new` take letters away or move the middle.
-- `/teach`, `/ban` and `/nonames` make at most one turn, and leave the plate as it was. He ignores one only if it wouldn't change which words he may use. Only they and `/undo` change the lists.
+The proofs start from the words or the command that a line was read as. Most cover only calls that return, so it isn't proved that the program never panics or that his search ends.
 
-**The lists**
-- His vocabulary is exactly his own words and the taught ones, less those that are banned or forgotten. If a word has been both taught and banned, the later command decides. That holds however it's capitalized, and after an undo.
-
-**Your files**
-- Files are written in just one place, which `/keep` uses. It writes only after reading that file, and finding it missing, empty, or holding a text that he may replace.
-- Those texts are the ones that `/keep` has written, and the one that `--words` read if it has no `#` and no line of it was counted as skipped. That the game hands them on from its start and from turn to turn, and that he does write when he may, are only tested.
-
-**The engraver**
-- Each word that he proposes, cuts or has in an ending is in his vocabulary as it is then, and goes at the end opposite the hanging letters. The plate that comes with it is the one before with just that word added.
-- When he works out an answer, it absorbs all the hanging letters. That he then cuts the whole answer is only tested.
-- He makes at most five proposals.
-- No word of his own is proposed above a taught one. A taught word is one in his vocabulary that was never his own, so lifting a ban doesn't make one. That a taught word gets a place at all is only tested.
-
-**The screen**
-- After each turn and each undo, unless the plate is blank, the reply has a line with just the plate's letters, in order. If the plate is closed, that line reads the same backward. If not, it has one pair of brackets, around exactly the hanging letters, and one mark at the middle.
-- When he draws up the proposals or the hints, each word gets the number that takes it. The hints have a line for each proposal with an ending, and for no other.
-- When he reads an inscription, each taught word gets the spelling that his vocabulary has for it, and each unknown word the one that it was cut with. That those capitals reach the screen is only tested.
-- When he spells out the hanging letters, the wanted letters or an ending, he gets the letters right.
-
-## Where the proofs stop
-- They start from the words or the command that a line was read as. Reading the line is only tested, and so is what the lines of a file of words mean.
-- Only the inscription's own line is proved to reach the reply. That the reply has the current proposals, hints and "Hanging" line is only tested. So it isn't proved that a number takes the word that you saw beside it. Wrapping and printing are only tested too.
-- Most of them are about calls that return. It isn't proved that the program never panics, or that his search ends.
-- They limit what he may do. An engraver who never answered or proposed would meet them, so that he does is only tested.
-
-## What's checked on every call
-Each word that the engraver proposes or cuts is first tried on the plate. The search that finds the words isn't proved, but it's proved that nothing gets past these checks:
-- A word that doesn't mirror the hanging letters stops the program. No test has met one.
-- So does a word that leaves an overhang that no word of his mirrors, even in part. That looks just one word ahead, so that he never leads you into a dead end is only tested.
-- An ending is promised only if the plate that he tried it on is closed. Such a plate reads the same backward, and contains the one on the bench.
+His search isn't proved right, so its results are checked on every call. He promises an ending only if it closes the plate. The program stops if a word of his doesn't fit, or leaves an overhang that none of his words mirrors even in part.
 
 ## What's only tested
-src/game.tests checks every reply of generated games against a plain model of the plate, with capitals and apostrophes among the words, and while words are taught and banned. test/play.py plays the built program with its whole vocabulary, and test/lists.py with 10,000 words more. Between them they check:
-- That the "Hanging" line names the right ends, the hanging letters and the wanted ones.
-- That a proposal leaves what it says, that its number cuts the word that was shown, and that the answer he announces is the one that he cut.
-- That the taught words, as `/words` lists them, get the first places, with the far-off ones last among them, and that a word that closes takes fifth place if need be.
-- That each ending printed by `/hint` reads the same backward and contains the plate.
-- That a change counts the words that changed, and isn't a turn if none did, and that `/words` spells and orders them rightly.
-- That a first offer, which is the slowest kind of turn, is quick enough with 10,000 taught words, of each kind above up to 100 letters and of other drawn shapes, and so is teaching them.
+- He does answer and propose when he can, finds an ending whenever one is within eight words, and never leads you into a dead end.
+- Taught words get their places, and one proposal closes the plate if any word would.
+- The "Hanging" line, the proposals and the hints that you see are right, and a number takes the word beside it.
+- Typed lines and files of words are read as described.
+- Over a whole game, `/keep` replaces just the files that it may. A kept file gives back the same lists, and a power cut leaves the old file or the new one.
+- His choice of the middle, his grammar, the capitals on the screen, the drawn rim, the explanation and his speed are only tested too.
 
-Other tests check:
-- That a kept file gives back the same lists, and that a failing disk or a power cut leaves the old file or the whole new one.
-- That `/keep` replaces just the files that it may, while someone else overwrites or copies them between turns, or a second game keeps under the same name.
-- That a comment never changes the lists or the count of skipped lines, on generated files.
-- That each word has the right capitals on the plate and in his answer, the proposals, the hints and the explanation, however it was taught and typed.
-- That a banned word is read as before, and a taught one as its spelling suggests.
-- That an offer has each word that was typed, in order, on generated phrases.
-- That every word he proposes can lead to an ending, however far off, so whoever takes one either closes the inscription or is offered another.
-- That a taught word and one of his own each keep their order of taste and their ending, and that he answers and chooses the middle as if the taught words were his own.
-- That he finds an ending whenever one is within eight words, though far-off taught words may take its place among the proposals. And that he proposes a word that closes if any would. These are compared with trying every word, on small vocabularies.
-- That the drawn rim has the letters in order, at every size from 1 to 96.
-- That a first offer closes at once if it's a palindrome, where else he puts the middle, his taste in grammar, the punctuation and the explanation, mostly by examples.
+`stet prove` checks the proofs, and `stet test --scripts` runs the tests. src/sittings/ has whole games by subject, src/game.tests checks generated games against a plain model, and the scripts in test/ play the built program.

@@ -1,4 +1,4 @@
-// Where taught words go among his proposals, and what /hint and /finish make of them.
+// His proposals, where taught words go among them, and what /hint and /finish make of them.
 import server/scenarios
 import /src/main { play, sitting }
 
@@ -47,6 +47,12 @@ const reply_to_thomas = """
     4. undo       leaves UN on the left, 4 words from an ending
     5. dodo       leaves DO on the left, 7 words from an ending
   """
+
+test "the game that README.md shows is closed by his first proposal" with scenarios {
+  output = play("wolf\nThomas\n1\n", seed: 3)
+  expect output.starts_with(sitting("{reply_to_wolf}\n\n{reply_to_thomas}"))
+  expect output.contains("    Do Thomas! Wolf flows. Am? Oh, Tod.\n\nThe inscription is closed.")
+}
 
 test "a taught word that fits is proposed first, until it's taken back" with scenarios {
   replies = """
